@@ -1,0 +1,66 @@
+// Nearest-first dispatch takes the orders from left to right, and gives each the nearest courier
+// who's still free.
+import ./plan { Plan, is_allowed }
+import ./times { Minutes, Times }
+
+pub fn nearest_first(times: Times) -> Plan {
+  claim is_allowed(times, result)
+  claim every order in 0..times.orders { had_first_pick(times, result, order) }
+
+  var plan = Plan.empty(times.orders)
+  for order in 0..times.orders {
+    invariant is_allowed(times, plan)
+    invariant every earlier in 0..order { had_first_pick(times, plan, earlier) }
+    invariant every later in order..times.orders { plan.couriers[later] is none }
+
+    if nearest_free(times, plan, order) is some(courier) { plan.assign(courier, order) }
+  }
+
+  plan
+}
+
+// Anyone who could have served this order sooner was taken by an earlier one.
+spec fn had_first_pick(times: Times, plan: Plan, order: Size) -> Bool {
+  every courier in 0..times.couriers {
+    if is_sooner(times.minutes(courier, order), plan.wait(times, order)) {
+      any earlier in 0..order { plan.couriers[earlier] == courier }
+    }
+  }
+}
+
+// Of two couriers who are as near as each other, the one who's listed first goes.
+fn nearest_free(times: Times, plan: Plan, order: Size) -> Size? {
+  claim if result is some(found) { times.allows(found, order) and not plan.is_busy(found) }
+  claim every other in 0..times.couriers {
+    plan.is_busy(other)
+      or not times.allows(other, order)
+      or (result is some(found)
+        and not is_sooner(times.minutes(other, order), times.minutes(found, order)))
+  }
+
+  var nearest: Size? = none, shortest: Minutes? = none
+  for courier in 0..times.couriers {
+    invariant if nearest is some(found) {
+      shortest is not none and shortest == times.minutes(found, order) and not plan.is_busy(found)
+    } else {
+      shortest is none
+    }
+
+    invariant every other in 0..courier {
+      plan.is_busy(other) or not is_sooner(times.minutes(other, order), shortest)
+    }
+
+    minutes = times.minutes(courier, order)
+    if not plan.is_busy(courier) and is_sooner(minutes, shortest) {
+      (nearest, shortest) = (courier, minutes)
+    }
+  }
+
+  nearest
+}
+
+// Any wait is sooner than never being served.
+pub fn is_sooner(wait: Minutes?, other: Minutes?) -> Bool {
+  minutes = wait else return false
+  minutes < (other else return true)
+}

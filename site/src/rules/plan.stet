@@ -1,0 +1,59 @@
+// Who takes each order, and what makes one plan better than another.
+import ./times { Minutes, Times }
+
+// Each order has a courier, or none if it isn't served.
+pub type Plan { pub readonly couriers: List<Size?> }
+  // No courier gets two orders.
+  claim every a in 0..@couriers.size {
+    every b in 0..@couriers.size {
+      a == b or @couriers[a] is none or @couriers[a] != @couriers[b]
+    }
+  }
+
+pub fn Plan.empty(orders: Size) -> Plan { Plan { couriers: List.filled(orders, none) } }
+
+pub fn Plan.is_busy(self, courier: Size) -> Bool { @couriers.has(courier) }
+
+// Whoever had the order before is free again.
+pub fn Plan.assign(edit self, courier: Size, order: Size) {
+  proved require order < @couriers.size and not @is_busy(courier)
+
+  @couriers[order] = courier
+}
+
+// How long an order's customer waits, or none if they aren't served.
+pub fn Plan.wait(self, times: Times, order: Size) -> Minutes? {
+  times.minutes(try @couriers[order], order)
+}
+
+pub fn Plan.served(self) -> Size { @couriers.count(courier => courier is not none) }
+
+pub fn Plan.total(self, times: Times) -> Int {
+  claim result == total_minutes(times, @couriers)
+
+  var total = 0
+  for order in 0..@couriers.size {
+    invariant total == total_minutes(times, @couriers[..order])
+
+    if @wait(times, order) is some(minutes) { total += minutes }
+  }
+
+  total
+}
+
+// The sum of the table's own cells, for the pairings that are used.
+pub spec fn total_minutes(times: Times, couriers: [Size?]) -> Int {
+  if couriers.is_empty() { return 0 }
+  last = couriers.size - 1
+  minutes = if couriers[last] is some(courier) { times.minutes(courier, last) else 0 } else { 0 }
+  total_minutes(times, couriers[..last]) + minutes
+}
+
+// The plan is for this table's orders and couriers, and uses no crossed-out pairing.
+pub spec fn is_allowed(times: Times, plan: Plan) -> Bool {
+  plan.couriers.size == times.orders and every order in 0..times.orders {
+    if plan.couriers[order] is some(courier) {
+      courier < times.couriers and times.rows[courier][order] is not none
+    }
+  }
+}
