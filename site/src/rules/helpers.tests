@@ -1,4 +1,5 @@
 import ./times { Minutes, Times }
+import ./worksheet { Worksheet }
 
 // Reads a table such as "4 9 / x 2", where x is crossed out.
 pub fn times_of(text: Str) -> Times {
@@ -8,4 +9,12 @@ pub fn times_of(text: Str) -> Times {
   }
 
   Times.from_rows(rows) else panic("a test's table is a rectangle")
+}
+
+pub fn values_of(sheet: Worksheet) -> Text {
+  rows = List.filled_by(sheet.side, row => {
+    List.filled_by(sheet.side, column => "{sheet.value(row, column)}").join(" ")
+  })
+
+  rows.join(" / ")
 }
