@@ -1,4 +1,5 @@
-import ./times { Minutes, Times }
+import random
+import ./times { Count, Minutes, Times }
 import ./worksheet { Worksheet }
 
 // Reads a table such as "4 9 / x 2", where x is crossed out.
@@ -17,4 +18,18 @@ pub fn values_of(sheet: Worksheet) -> Text {
   })
 
   rows.join(" / ")
+}
+
+pub type SmallCount = Size where 1 <= it <= 6
+
+// The seed also picks how much is crossed out, and how often times tie.
+pub fn random_times(couriers: Count, orders: Count, seed: u32) -> Times {
+  var rng = random.new(seed)
+  crossed_in_ten = rng.below(9)
+  limit = [3, 30, 1000][rng.below(3)]
+  rows = List.filled_by(couriers, _ => List.filled_by(orders, _ => {
+    if rng.below(10) < crossed_in_ten { none } else { Minutes.of(rng.below(limit)) }
+  }))
+
+  Times { couriers, orders, rows }
 }

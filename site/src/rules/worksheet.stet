@@ -130,3 +130,26 @@ pub fn Worksheet.adjust(edit self, lines: Lines, amount: Int) {
     if lines.columns[column] { cut -= amount }
   }
 }
+
+// Returns the pairs that can really be dispatched, without the stand-ins and the crossed-out cells.
+pub fn Worksheet.real_pairs(self) -> Plan {
+  claim result.couriers.size == @times.orders
+  claim every order in 0..@times.orders { result.couriers[order] == @real_courier(order) }
+
+  var plan = Plan.empty(@times.orders)
+  for order in 0..@times.orders {
+    invariant plan.couriers.size == @times.orders
+    invariant every other in 0..@times.orders {
+      plan.couriers[other] == if other < order { @real_courier(other) } else { none }
+    }
+
+    if @real_courier(order) is some(courier) { plan.assign(courier, order) }
+  }
+
+  plan
+}
+
+pub fn Worksheet.real_courier(self, column: Size) -> Size? {
+  row = try @pairs.couriers[column]
+  if @times.allows(row, column) { row } else { none }
+}

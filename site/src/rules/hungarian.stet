@@ -1,0 +1,77 @@
+// The Hungarian method, with a record of each step for the page to replay.
+import ./plan { Plan, is_allowed }
+import ./search { Search }
+import ./times { Pair, Times }
+import ./worksheet { Lines, Worksheet }
+
+// Lines through every zero, and the smallest cell that they miss, whose value is `amount`.
+pub data Cover { lines: Lines, smallest: Pair, amount: Int }
+
+pub type Move =
+  | start
+  | subtract_rows
+  | subtract_columns
+  | pair
+  | cover(Cover)
+  | adjust(Cover)
+  | finish
+
+// A move, and the worksheet as that move left it.
+pub data Step { move: Move, sheet: Worksheet }
+
+pub data Solution { plan: Plan, steps: List<Step> }
+
+pub fn solve(times: Times) -> Solution {
+  claim is_allowed(times, result.plan)
+
+  var sheet = Worksheet(times)
+  var steps: List<Step> = [Step { move: :start, sheet }]
+  subtract_minimums(edit sheet, edit steps)
+  while not sheet.is_finished() {
+    invariant sheet.times == times
+
+    add_pair(edit sheet, edit steps)
+  }
+
+  steps.push(Step { move: :finish, sheet })
+  Solution { plan: sheet.real_pairs(), steps }
+}
+
+fn subtract_minimums(edit sheet: Worksheet, edit steps: List<Step>) {
+  proved require not sheet.is_finished()
+  claim sheet.times == old sheet.times
+
+  for row in 0..sheet.side { sheet.subtract_row_minimum(row) }
+  steps.push(Step { move: :subtract_rows, sheet })
+  for column in 0..sheet.side { sheet.subtract_column_minimum(column) }
+  steps.push(Step { move: :subtract_columns, sheet })
+}
+
+// Pairs one more column, and adjusts the table whenever the search runs out of zeros.
+fn add_pair(edit sheet: Worksheet, edit steps: List<Step>) {
+  proved require not sheet.is_finished()
+  claim sheet.times == old sheet.times
+
+  var search = Search(sheet)
+  loop {
+    invariant sheet.times == old sheet.times and sheet.pairs == old sheet.pairs
+    invariant search.fits(sheet)
+
+    smallest = search.smallest_missed(sheet)
+    amount = sheet.value(smallest.courier, smallest.order)
+    if amount > 0 {
+      cover = Cover { lines: search.lines, smallest, amount }
+      steps.push(Step { move: :cover(cover), sheet })
+      sheet.adjust(search.lines, amount)
+      steps.push(Step { move: :adjust(cover), sheet })
+    }
+
+    holder = sheet.pairs.couriers[smallest.order] else {
+      sheet.set_pairs(search.pairs_with(sheet, smallest))
+      steps.push(Step { move: :pair, sheet })
+      return
+    }
+
+    search.follow(sheet, smallest, holder)
+  }
+}

@@ -1,0 +1,113 @@
+// The search for one more pair.
+//
+// It starts from the rows that have no pair, and follows their zeros. If a zero's column is taken,
+// then the row that has it could be freed, so the search goes on from that row too. The textbook's
+// lines go through the rows that it hasn't reached, and the columns that it has.
+import ./plan { Plan }
+import ./times { Pair }
+import ./worksheet { Lines, Worksheet }
+
+// For each row that's been reached, `freeing` has a reshuffle of the pairs that leaves it free.
+pub type Search { pub readonly lines: Lines, freeing: List<Plan> }
+
+pub spec fn Search.fits(self, sheet: Worksheet) -> Bool {
+  sheet.is_covered_by(@lines) and @freeing.size == sheet.side and every row in 0..sheet.side {
+    if @lines.rows[row] {
+      sheet.pairs.is_busy(row)
+    } else {
+      not @freeing[row].is_busy(row) and is_reshuffle(sheet, @lines, @freeing[row])
+    }
+  }
+}
+
+// Only the rows and columns that have been reached are paired differently, and only on zeros.
+spec fn is_reshuffle(sheet: Worksheet, lines: Lines, pairs: Plan) -> Bool {
+  pairs.couriers.size == sheet.side and every column in 0..sheet.side {
+    if lines.columns[column] {
+      pairs.couriers[column] is some(row)
+        and row < sheet.side
+        and not lines.rows[row]
+        and sheet.value(row, column) == 0
+    } else {
+      pairs.couriers[column] == sheet.pairs.couriers[column]
+    }
+  }
+}
+
+pub fn Search.new(sheet: Worksheet) -> Search {
+  claim result.fits(sheet)
+
+  rows = List.filled_by(sheet.side, row => sheet.pairs.is_busy(row))
+  lines = Lines { rows, columns: List.filled(sheet.side, false) }
+  Search { lines, freeing: List.filled(sheet.side, sheet.pairs) }
+}
+
+// Returns the smallest cell that the lines miss. Of several, it prefers one whose column is free,
+// so that no pair is broken up without need.
+pub fn Search.smallest_missed(self, sheet: Worksheet) -> Pair {
+  proved require @fits(sheet) and not sheet.is_finished()
+  claim result.courier < sheet.side and result.order < sheet.side
+  claim @lines.miss(result.courier, result.order)
+  claim every row in 0..sheet.side {
+    every column in 0..sheet.side {
+      if @lines.miss(row, column) {
+        sheet.value(result.courier, result.order) <= sheet.value(row, column)
+      }
+    }
+  }
+
+  missed = missed_cells(@lines)
+  missed.min_by(cell => (sheet.value(cell.courier, cell.order), sheet.is_paired(cell.order)))
+    else panic("the lines miss the cell where a free row meets a free column")
+}
+
+fn missed_cells(lines: Lines) -> List<Pair> {
+  claim every cell in result {
+    cell.courier < lines.rows.size
+      and cell.order < lines.columns.size
+      and lines.miss(cell.courier, cell.order)
+  }
+
+  claim every courier in 0..lines.rows.size {
+    every order in 0..lines.columns.size {
+      if lines.miss(courier, order) { result.has(Pair { courier, order }) }
+    }
+  }
+
+  var cells = List<Pair>()
+  for courier in 0..lines.rows.size {
+    for order in 0..lines.columns.size {
+      if lines.miss(courier, order) { cells.push(Pair { courier, order }) }
+    }
+  }
+
+  cells
+}
+
+// Returns the pairs as they'd be if this zero were one of them.
+pub fn Search.pairs_with(self, sheet: Worksheet, zero: Pair) -> Plan {
+  proved require @fits(sheet) and @is_missed_zero(sheet, zero)
+
+  var pairs = @freeing[zero.courier]
+  pairs.assign(zero.courier, zero.order)
+  pairs
+}
+
+// Follows a zero into a column that's taken, and so reaches the row that holds it.
+pub fn Search.follow(edit self, sheet: Worksheet, zero: Pair, holder: Size) {
+  proved require @fits(sheet) and @is_missed_zero(sheet, zero)
+  proved require sheet.pairs.couriers[zero.order] == holder
+  claim @fits(sheet)
+  claim @lines.columns == old @lines.columns.with_item_at(zero.order, true)
+
+  @freeing[holder] = @pairs_with(sheet, zero)
+  @lines.rows[holder] = false
+  @lines.columns[zero.order] = true
+}
+
+pub spec fn Search.is_missed_zero(self, sheet: Worksheet, cell: Pair) -> Bool {
+  cell.courier < sheet.side
+    and cell.order < sheet.side
+    and @lines.miss(cell.courier, cell.order)
+    and sheet.value(cell.courier, cell.order) == 0
+}
