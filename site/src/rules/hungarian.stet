@@ -1,5 +1,6 @@
 // The Hungarian method, with a record of each step for the page to replay.
-import ./plan { Plan, is_allowed }
+import ./optimal { finished_is_best }
+import ./plan { Plan, is_best }
 import ./search { Search }
 import ./times { Pair, Times }
 import ./worksheet { Lines, Worksheet }
@@ -22,7 +23,7 @@ pub data Step { move: Move, sheet: Worksheet }
 pub data Solution { plan: Plan, steps: List<Step> }
 
 pub fn solve(times: Times) -> Solution {
-  claim is_allowed(times, result.plan)
+  claim is_best(times, result.plan)
 
   var sheet = Worksheet(times)
   var steps: List<Step> = [Step { move: :start, sheet }]
@@ -34,7 +35,9 @@ pub fn solve(times: Times) -> Solution {
   }
 
   steps.push(Step { move: :finish, sheet })
-  Solution { plan: sheet.real_pairs(), steps }
+  plan = sheet.real_pairs()
+  proof finished_is_best(sheet, plan)
+  Solution { plan, steps }
 }
 
 fn subtract_minimums(edit sheet: Worksheet, edit steps: List<Step>) {

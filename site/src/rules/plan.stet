@@ -57,3 +57,17 @@ pub spec fn is_allowed(times: Times, plan: Plan) -> Bool {
     }
   }
 }
+
+// The plan serves more orders than its rival, or as many in no more minutes.
+pub spec fn is_as_good(times: Times, plan: Plan, rival: Plan) -> Bool {
+  plan.served() > rival.served()
+    or (plan.served() == rival.served()
+      and total_minutes(times, plan.couriers) <= total_minutes(times, rival.couriers))
+}
+
+// As many orders as possible are served, at the lowest total for that many.
+pub spec fn is_best(times: Times, plan: Plan) -> Bool {
+  is_allowed(times, plan) and every rival: Plan {
+    if is_allowed(times, rival) { is_as_good(times, plan, rival) }
+  }
+}

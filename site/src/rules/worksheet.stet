@@ -133,8 +133,7 @@ pub fn Worksheet.adjust(edit self, lines: Lines, amount: Int) {
 
 // Returns the pairs that can really be dispatched, without the stand-ins and the crossed-out cells.
 pub fn Worksheet.real_pairs(self) -> Plan {
-  claim result.couriers.size == @times.orders
-  claim every order in 0..@times.orders { result.couriers[order] == @real_courier(order) }
+  claim @has_real_pairs(result)
 
   var plan = Plan.empty(@times.orders)
   for order in 0..@times.orders {
@@ -147,6 +146,11 @@ pub fn Worksheet.real_pairs(self) -> Plan {
   }
 
   plan
+}
+
+pub spec fn Worksheet.has_real_pairs(self, plan: Plan) -> Bool {
+  plan.couriers.size == @times.orders
+    and every order in 0..@times.orders { plan.couriers[order] == @real_courier(order) }
 }
 
 pub fn Worksheet.real_courier(self, column: Size) -> Size? {
