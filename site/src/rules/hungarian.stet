@@ -24,12 +24,15 @@ pub data Solution { plan: Plan, steps: List<Step> }
 
 pub fn solve(times: Times) -> Solution {
   claim is_best(times, result.plan)
+  claim terminates
+  claim never panics
 
   var sheet = Worksheet(times)
   var steps: List<Step> = [Step { move: :start, sheet }]
   subtract_minimums(edit sheet, edit steps)
   while not sheet.is_finished() {
     invariant sheet.times == times
+    decreases sheet.side - sheet.pairs.served()
 
     add_pair(edit sheet, edit steps)
   }
@@ -53,12 +56,13 @@ fn subtract_minimums(edit sheet: Worksheet, edit steps: List<Step>) {
 // Pairs one more column, and adjusts the table whenever the search runs out of zeros.
 fn add_pair(edit sheet: Worksheet, edit steps: List<Step>) {
   proved require not sheet.is_finished()
-  claim sheet.times == old sheet.times
+  claim sheet.times == old sheet.times and sheet.pairs.served() == old sheet.pairs.served() + 1
 
   var search = Search(sheet)
   loop {
     invariant sheet.times == old sheet.times and sheet.pairs == old sheet.pairs
     invariant search.fits(sheet)
+    decreases search.lines.columns.count(has_line => not has_line)
 
     smallest = search.smallest_missed(sheet)
     amount = sheet.value(smallest.courier, smallest.order)

@@ -3,6 +3,7 @@
 // It starts from the rows that have no pair, and follows their zeros. If a zero's column is taken,
 // then the row that has it could be freed, so the search goes on from that row too. The textbook's
 // lines go through the rows that it hasn't reached, and the columns that it has.
+import ./counting { full_when_all_busy }
 import ./plan { Plan }
 import ./times { Pair }
 import ./worksheet { Lines, Worksheet }
@@ -56,6 +57,7 @@ pub fn Search.smallest_missed(self, sheet: Worksheet) -> Pair {
     }
   }
 
+  proof full_when_all_busy(sheet.pairs)
   missed = missed_cells(@lines)
   missed.min_by(cell => (sheet.value(cell.courier, cell.order), sheet.is_paired(cell.order)))
     else panic("the lines miss the cell where a free row meets a free column")
