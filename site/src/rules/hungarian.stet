@@ -15,6 +15,7 @@ pub type Move =
   | pair
   | cover(Cover)
   | adjust(Cover)
+  | break_tie
   | finish
 
 // A move, and the worksheet as that move left it.
@@ -27,15 +28,28 @@ pub fn solve(times: Times) -> Solution {
   claim terminates
   claim never panics
 
-  var sheet = Worksheet(times)
-  var steps: List<Step> = [Step { move: :start, sheet }]
+  var sheet = Worksheet(times), steps = List<Step>()
+  work_through(edit sheet, edit steps)
+  read_off(sheet, steps)
+}
+
+pub fn work_through(edit sheet: Worksheet, edit steps: List<Step>) {
+  proved require not sheet.is_finished()
+  claim sheet.is_finished() and sheet.times == old sheet.times
+
+  steps.push(Step { move: :start, sheet })
   subtract_minimums(edit sheet, edit steps)
   while not sheet.is_finished() {
-    invariant sheet.times == times
+    invariant sheet.times == old sheet.times
     decreases sheet.side - sheet.pairs.served()
 
     add_pair(edit sheet, edit steps)
   }
+}
+
+pub fn read_off(sheet: Worksheet, take steps: List<Step>) -> Solution {
+  proved require sheet.is_finished()
+  claim is_best(sheet.times, result.plan)
 
   steps.push(Step { move: :finish, sheet })
   plan = sheet.real_pairs()

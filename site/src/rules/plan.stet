@@ -1,5 +1,5 @@
 // Who takes each order, and what makes one plan better than another.
-import ./times { Minutes, Times }
+import ./times { Minutes, Pair, Times }
 
 // Each order has a courier, or none if it isn't served.
 pub type Plan { pub readonly couriers: List<Size?> }
@@ -11,6 +11,10 @@ pub type Plan { pub readonly couriers: List<Size?> }
   }
 
 pub fn Plan.empty(orders: Size) -> Plan { Plan { couriers: List.filled(orders, none) } }
+
+pub fn Plan.has(self, pair: Pair) -> Bool {
+  pair.order < @couriers.size and @couriers[pair.order] == pair.courier
+}
 
 pub fn Plan.is_busy(self, courier: Size) -> Bool { @couriers.has(courier) }
 

@@ -1,0 +1,112 @@
+// What happens if one courier has to take one order.
+import ./hungarian { Solution, Step, read_off, solve, work_through }
+import ./plan { Plan, is_allowed, is_as_good, is_best, total_minutes }
+import ./times { Minutes, Pair, Times }
+import ./worksheet { Worksheet }
+
+// The plan has the pair, and no plan that also has it is better.
+pub spec fn is_best_with(times: Times, pair: Pair, plan: Plan) -> Bool {
+  is_allowed(times, plan) and plan.has(pair) and every rival: Plan {
+    if is_allowed(times, rival) and rival.has(pair) { is_as_good(times, plan, rival) }
+  }
+}
+
+// If several plans tie, this picks the one that's most like the usual plan. Otherwise someone might
+// be shown waiting longer for a reason that has nothing to do with the forced pair.
+pub fn solve_forced(times: Times, pair: Pair, usual: Plan) -> Solution {
+  require times.allows(pair.courier, pair.order)
+  claim is_best_with(times, pair, result.plan)
+
+  var sheet = Worksheet(without_rivals(times, pair)), steps = List<Step>()
+  work_through(edit sheet, edit steps)
+  if break_tie(edit sheet, usual) { steps.push(Step { move: :break_tie, sheet }) }
+  solution = read_off(sheet, steps)
+  proof crossing_out_forces(times, pair, sheet.times, solution.plan)
+  solution
+}
+
+// Whether a cell shares the pair's courier or its order, but not both.
+pub fn is_rival(pair: Pair, courier: Size, order: Size) -> Bool {
+  (courier == pair.courier) != (order == pair.order)
+}
+
+fn without_rivals(times: Times, pair: Pair) -> Times {
+  claim lacks_rivals(times, pair, result)
+
+  rows = List.filled_by(times.couriers, courier => List.filled_by(times.orders, order => {
+    if is_rival(pair, courier, order) { none } else { times.rows[courier][order] }
+  }))
+
+  Times { ..times, rows }
+}
+
+spec fn lacks_rivals(times: Times, pair: Pair, narrowed: Times) -> Bool {
+  narrowed.couriers == times.couriers
+    and narrowed.orders == times.orders
+    and every courier in 0..times.couriers {
+      every order in 0..times.orders {
+        narrowed.rows[courier][order]
+          == if is_rival(pair, courier, order) { none } else { times.rows[courier][order] }
+      }
+    }
+}
+
+// Every full set of zeros is as good as any other, so finding the one with the fewest changes is
+// just another table for the same method. Returns whether the pairs changed.
+fn break_tie(edit sheet: Worksheet, usual: Plan) -> Bool {
+  proved require sheet.is_finished()
+  claim sheet.is_finished() and sheet.times == old sheet.times
+
+  rows = List.filled_by(
+    sheet.side,
+    row => List.filled_by(sheet.side, column => change_at(sheet, usual, row, column)),
+  )
+  changes = Times { couriers: sheet.side, orders: sheet.side, rows }
+  closest = solve(changes).plan
+  if closest.total(changes) == sheet.pairs.total(changes) { return false }
+
+  prove is_allowed(changes, sheet.pairs)
+  sheet.set_pairs(closest)
+  true
+}
+
+// Returns 1 if this zero gives its order something other than the usual, and none if it isn't a
+// zero.
+fn change_at(sheet: Worksheet, usual: Plan, row: Size, column: Size) -> Minutes? {
+  if sheet.value(row, column) != 0 { return none }
+  if column >= usual.couriers.size { return 0 }
+  courier = if sheet.times.allows(row, column) { some(row) } else { none }
+  if courier == usual.couriers[column] { 0 } else { 1 }
+}
+
+spec fn with_pair(plan: Plan, pair: Pair) -> Plan {
+  require pair.order < plan.couriers.size and not plan.is_busy(pair.courier)
+
+  var fuller = plan
+  fuller.assign(pair.courier, pair.order)
+  fuller
+}
+
+proof fn crossing_out_forces(times: Times, pair: Pair, narrowed: Times, plan: Plan) {
+  require times.allows(pair.courier, pair.order) and lacks_rivals(times, pair, narrowed)
+  require is_best(narrowed, plan)
+  claim is_best_with(times, pair, plan)
+
+  // Nothing else can use the pair's courier or order, so leaving it out would serve one fewer.
+  if not plan.has(pair) {
+    fuller = with_pair(plan, pair)
+    prove is_allowed(narrowed, fuller) and fuller.served() > plan.served()
+  }
+
+  prove every rival: Plan {
+    if is_allowed(times, rival) and rival.has(pair) {
+      is_allowed(narrowed, rival)
+        and total_minutes(narrowed, rival.couriers) == total_minutes(times, rival.couriers)
+    }
+  } by {
+    prove every orders in 0..=times.orders {
+      total_minutes(narrowed, rival.couriers[..orders])
+        == total_minutes(times, rival.couriers[..orders])
+    }
+  }
+}

@@ -1,0 +1,50 @@
+import ./helpers { random_times, times_of }
+
+fn forced(times: Times, courier: Size, order: Size) -> Plan {
+  solve_forced(times, Pair { courier, order }, solve(times).plan).plan
+}
+
+test "the others are paired as well as they can be around the forced pair" {
+  times = times_of("4 6 9 / 5 10 12 / 3 11 15")
+  expect forced(times, 0, 0).couriers == [0, 2, 1]
+  expect forced(times, 0, 0).total(times) == 4 + 11 + 12
+}
+
+test "a pair is forced even if that strands another order" {
+  expect forced(times_of("4 5 / 6 x"), 0, 0).couriers == [0, none]
+}
+
+fn all_plans(times: Times) -> List<Plan> {
+  var plans: List<Plan> = [Plan.empty(times.orders)]
+  for order in 0..times.orders {
+    for plan in copy plans {
+      for courier in 0..times.couriers {
+        if order >= plan.couriers.size
+            or plan.is_busy(courier)
+            or not times.allows(courier, order) {
+          continue
+        }
+
+        var longer = plan
+        longer.assign(courier, order)
+        plans.push(longer)
+      }
+    }
+  }
+
+  plans
+}
+
+test "of the plans that tie, it disturbs the fewest orders" (seed: u32) {
+  times = random_times(each(3, 4), each(3, 4), seed)
+  pair = Pair { courier: 1, order: 0 }
+  if not times.allows(1, 0) { return }
+  usual = solve(times).plan
+  ranks = all_plans(times).filter(plan => plan.has(pair)).map(plan => rank(times, plan, usual))
+  expect ranks.min() == rank(times, forced(times, 1, 0), usual)
+}
+
+fn rank(times: Times, plan: Plan, usual: Plan) -> (Int, Int, Int) {
+  changed = List.filled_by(times.orders, order => plan.couriers[order] != usual.couriers[order])
+  (-plan.served(), plan.total(times), changed.count(it => it))
+}
