@@ -1,0 +1,175 @@
+// The table as the analyst has entered it, with its names and the pairing that she has forced.
+import unicode
+import ./times { Minutes, Pair, Times, max_count, max_minutes }
+
+pub table Side | noun: Str | title: Str {
+  couriers     | "courier" | "Courier"
+  orders       | "order"   | "Order"
+}
+
+// Crossing a cell out keeps its minutes, so that they come back if it's restored.
+pub data Cell { minutes: Minutes? = none, is_crossed: Bool = false }
+
+// A blank cell can't be used, any more than a crossed-out one can.
+pub fn Cell.usable_minutes(self) -> Minutes? {
+  if @is_crossed { none } else { @minutes }
+}
+
+pub fn Cell.is_blank(self) -> Bool { @minutes is none and not @is_crossed }
+
+// Why a change wasn't made, in words for the analyst.
+pub data Refusal { message: Text }
+
+pub fn read_cell(text: Str) -> Cell {
+  trimmed = unicode.trim(text)
+  if trimmed.is_empty() { return Cell {} }
+  if trimmed is "x" | "X" | "×" | "✕" | "-" { return Cell { is_crossed: true } }
+  if trimmed.to_int() is some(number) and Minutes.of(number) is some(minutes) {
+    return Cell { minutes }
+  }
+
+  fail Refusal {
+    message: "“{trimmed}” isn't a time. Use whole minutes from 0 to {max_minutes}, or x to cross out.",
+  }
+}
+
+pub type Board {
+  pub readonly couriers: List<Text>,
+  pub readonly orders: List<Text>,
+  pub readonly cells: List<List<Cell>>,
+  pub readonly forced: Pair? = none,
+}
+  claim 1 <= @couriers.size <= max_count and 1 <= @orders.size <= max_count
+  claim @cells.size == @couriers.size and every row in @cells { row.size == @orders.size }
+  // A crossed-out pairing is never the forced one.
+  claim if @forced is some(pair) {
+    pair.courier < @couriers.size
+      and pair.order < @orders.size
+      and @cells[pair.courier][pair.order].usable_minutes() is not none
+  }
+
+// Returns the smallest board, whose one cell is blank.
+pub fn Board.new(courier: Str, order: Str) -> Board {
+  Board { couriers: [courier], orders: [order], cells: [[Cell {}]] }
+}
+
+pub fn Board.names(self, side: Side) -> [Text] {
+  match side {
+    :couriers => @couriers
+    :orders => @orders
+  }
+}
+
+pub fn Board.times(self) -> Times {
+  claim result.couriers == @couriers.size and result.orders == @orders.size
+  claim every courier, row in @cells {
+    every order, cell in row {
+      result.rows[courier][order] == if cell.is_crossed { none } else { cell.minutes }
+    }
+  }
+
+  rows = @cells.map(row => row.map(cell => cell.usable_minutes()))
+  Times { couriers: @couriers.size, orders: @orders.size, rows }
+}
+
+pub fn Board.set_cell(edit self, pair: Pair, cell: Cell) {
+  if @forced == pair and cell.usable_minutes() is none { @forced = none }
+  @cells[pair.courier][pair.order] = cell
+}
+
+pub fn Board.type_in(edit self, pair: Pair, text: Str) {
+  typed = read_cell(text)
+  minutes = if typed.is_crossed { @cells[pair.courier][pair.order].minutes } else { typed.minutes }
+  @set_cell(pair, Cell { ..typed, minutes })
+}
+
+pub fn Board.toggle_cross(edit self, pair: Pair) {
+  cell = @cells[pair.courier][pair.order]
+  @set_cell(pair, Cell { ..cell, is_crossed: not cell.is_crossed })
+}
+
+pub fn Board.force(edit self, choice: Pair?) {
+  if choice is some(pair) and @cells[pair.courier][pair.order].usable_minutes() is none {
+    fail Refusal { message: "A pairing that's crossed out can't be forced." }
+  }
+
+  @forced = choice
+}
+
+pub fn Board.rename(edit self, side: Side, index: Size, text: Str) {
+  name = unicode.trim(text)
+  if name.is_empty() { fail Refusal { message: "Each {side.noun} needs a name." } }
+  if @find(side, name) is some(other) and other != index {
+    fail Refusal { message: "Two {side.noun}s can't both be called {name}." }
+  }
+
+  match side {
+    :couriers => @couriers[index] = name
+    :orders => @orders[index] = name
+  }
+}
+
+fn Board.find(self, side: Side, name: Str) -> Size? {
+  @names(side).find_where(other => other == name)
+}
+
+// Adds a row or a column of blank cells, under a name such as "Courier 6".
+pub fn Board.add(edit self, side: Side) {
+  if @names(side).size == max_count {
+    fail Refusal { message: "The table has room for {max_count} {side.noun}s." }
+  }
+
+  name = @unused_name(side)
+  match side {
+    :couriers => {
+      @couriers.push(name)
+      @cells.push(List.filled(@orders.size, Cell {}))
+    }
+    :orders => {
+      @orders.push(name)
+      for edit row in @cells { row.push(Cell {}) }
+    }
+  }
+}
+
+fn Board.unused_name(self, side: Side) -> Text {
+  var number: Int = @names(side).size + 1
+  while @find(side, "{side.title} {number}") is not none { number += 1 }
+  "{side.title} {number}"
+}
+
+pub fn Board.remove(edit self, side: Side, index: Size) {
+  // The forced pairing never slides over to other people.
+  claim if @forced is some(pair) {
+    old @forced is some(was)
+      and @couriers[pair.courier] == (old @couriers)[was.courier]
+      and @orders[pair.order] == (old @orders)[was.order]
+  }
+
+  if @names(side).size == 1 {
+    fail Refusal { message: "The table needs at least one {side.noun}." }
+  }
+
+  if @forced is some(pair) { @forced = after_removal(pair, side, index) }
+  match side {
+    :couriers => {
+      _ = @couriers.remove(index)
+      _ = @cells.remove(index)
+    }
+    :orders => {
+      _ = @orders.remove(index)
+      for edit row in @cells { _ = row.remove(index) }
+    }
+  }
+}
+
+fn after_removal(pair: Pair, side: Side, removed: Size) -> Pair? {
+  match side {
+    :couriers => Pair { ..pair, courier: try moved_up(pair.courier, removed) }
+    :orders => Pair { ..pair, order: try moved_up(pair.order, removed) }
+  }
+}
+
+fn moved_up(index: Size, removed: Size) -> Size? {
+  if index == removed { none } else if index > removed { index - 1 } else { index }
+}

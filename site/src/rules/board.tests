@@ -1,0 +1,46 @@
+const corner = Pair { courier: 1, order: 1 }
+
+// Returns a board of two by two, whose last cell is 7 minutes and is forced.
+fn small_board() -> Board {
+  var board = Board("Ana", "Priya")
+  board.add(:couriers)
+  board.add(:orders)
+  board.type_in(corner, " 7 ")
+  board.force(corner)
+  board
+}
+
+expect read_cell("0") == Cell { minutes: 0 } and read_cell("999") == Cell { minutes: 999 }
+expect read_cell(each("7.5", "-3", "1000", "soon", "99999999999999999999")) fails Refusal { .. }
+
+test "crossing out a forced cell releases it, and restoring it brings its minutes back" {
+  var board = small_board()
+  if each(true, false) { board.toggle_cross(corner) } else { board.type_in(corner, "x") }
+  expect board.forced is none and board.times().minutes(1, 1) is none
+  expect board.force(corner) fails Refusal { .. }
+  board.toggle_cross(corner)
+  expect board.times().minutes(1, 1) == 7
+}
+
+test "the forced pairing follows its people, and goes when one of them does" {
+  var board = small_board()
+  board.remove(:couriers, 0)
+  expect board.forced == Pair { courier: 0, order: 1 }
+  board.remove(:orders, 1)
+  expect board.forced is none
+  expect board.remove(each(Side.couriers, Side.orders), 0) fails Refusal { .. }
+}
+
+test "names are never blank or repeated" {
+  var board = small_board()
+  expect board.rename(:couriers, 1, each(" ", "Ana ")) fails Refusal { .. }
+  board.rename(:couriers, 1, "Courier 3")
+  board.add(:couriers)
+  expect board.couriers == ["Ana", "Courier 3", "Courier 4"]
+}
+
+test "a thirteenth order is refused" {
+  var board = small_board()
+  for _ in 2..12 { board.add(:orders) }
+  expect board.add(:orders) fails Refusal { message: "The table has room for 12 orders." }
+}
