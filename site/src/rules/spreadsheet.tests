@@ -1,0 +1,36 @@
+import ./helpers { times_of }
+
+test "names and times are read, whatever separates them" {
+  board = read_board(
+    ",Priya,Quinn,Rosa\r\nAna,4,x,8\r\nBen,,9,0\r\n\r\n".replace(",", each(",", "\t", ";"))
+  )
+  expect board.couriers == ["Ana", "Ben"] and board.orders == ["Priya", "Quinn", "Rosa"]
+  expect board.times() == times_of("4 x 8 / x 9 0")
+}
+
+test "a bare grid of times gets numbered names" {
+  board = read_board("x\t5\n6\t7")
+  expect board.couriers == ["Courier 1", "Courier 2"] and board.orders == ["Order 1", "Order 2"]
+  expect board.times() == times_of("x 5 / 6 7")
+}
+
+test "order numbers can be names" {
+  expect read_board("Courier,101,102\n7,4,5").orders == ["101", "102"]
+}
+
+fn problem_with(text: Str) -> Text {
+  _ = read_board(text) catch refusal { return refusal.message }
+  "none"
+}
+
+test "a table that can't be used is refused with the reason" {
+  expect problem_with(" \n") == "There's no table here yet."
+  expect problem_with(",Priya") == "There are names here, but no times."
+  expect problem_with("1,2\n3") == "Row 2 has 1 cell, but the first row has 2."
+  expect problem_with(",Sam,Sam\nAna,1,2") == "Two orders can't both be called Sam."
+  expect problem_with(",Sam\nAna,7.5").starts_with("Ana to Sam: “7.5” isn't a time.")
+  expect problem_with(",Sam\n\"Ana,7") == "Line 2 can't be read. Check its quotation marks."
+  expect problem_with("1\n".repeat(13)) == "The table has room for 12 couriers."
+}
+
+test "no text makes it panic" (text: Text) { _ = problem_with(text) }
