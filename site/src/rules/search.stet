@@ -43,8 +43,7 @@ pub fn Search.new(sheet: Worksheet) -> Search {
   Search { lines, freeing: List.filled(sheet.side, sheet.pairs) }
 }
 
-// Returns the smallest cell that the lines miss. Of several, it prefers one whose column is free,
-// so that no pair is broken up without need.
+// Returns the smallest cell that the lines miss.
 pub fn Search.smallest_missed(self, sheet: Worksheet) -> Pair {
   proved require @fits(sheet) and not sheet.is_finished()
   claim result.courier < sheet.side and result.order < sheet.side
@@ -59,8 +58,14 @@ pub fn Search.smallest_missed(self, sheet: Worksheet) -> Pair {
 
   proof full_when_all_busy(sheet.pairs)
   missed = missed_cells(@lines)
-  missed.min_by(cell => (sheet.value(cell.courier, cell.order), sheet.is_paired(cell.order)))
+  missed.min_by(cell => preference(sheet, cell))
     else panic("the lines miss the cell where a free row meets a free column")
+}
+
+// Of equal cells, one whose column and row are free goes first, so no pair is broken needlessly.
+fn preference(sheet: Worksheet, cell: Pair) -> (Int, Bool, Bool) {
+  (row, column) = (cell.courier, cell.order)
+  (sheet.value(row, column), sheet.is_paired(column), sheet.pairs.is_busy(row))
 }
 
 fn missed_cells(lines: Lines) -> List<Pair> {
