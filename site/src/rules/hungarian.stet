@@ -18,6 +18,13 @@ pub type Move =
   | break_tie
   | finish
 
+pub fn Move.cover_shown(self) -> Cover? {
+  match self {
+    :cover(cover) | :adjust(cover) => cover
+    else => none
+  }
+}
+
 // A move, and the worksheet as that move left it.
 pub data Step { move: Move, sheet: Worksheet }
 

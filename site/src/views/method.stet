@@ -1,0 +1,35 @@
+// The section that works through the method.
+import icons { Icon }
+import ../desk
+import ../replay
+import ../words/narration { narrate }
+import ./worksheet_table { WorksheetTable }
+
+pub view Method() {
+  live narration = narrate(desk.board, replay.before, replay.step)
+
+  <div class="panel">
+    <Controls/>
+    <div class="narration" aria-live="polite">
+      <h3>{@narration.title}</h3>
+      <p>{@narration.detail}</p>
+    </div>
+    <div class="stage">
+      <div class="scroller">
+        <WorksheetTable board={desk.board} before={replay.before} step={replay.step}/>
+      </div>
+    </div>
+  </div>
+}
+
+view Controls() {
+  <div class="row controls">
+    <button disabled={replay.position == 0} on.click={replay.go_to(replay.position - 1)}>
+      <Icon name={icons.chevron_left}/>"Back"
+    </button>
+    <button disabled={replay.is_at_end} on.click={replay.go_to(replay.position + 1)}>
+      "Next"<Icon name={icons.chevron_right}/>
+    </button>
+    <span class="muted counter">"Step {replay.position + 1} of {replay.steps.size}"</span>
+  </div>
+}

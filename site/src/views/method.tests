@@ -1,0 +1,42 @@
+import test_tabs { BrowserTab, css, open_tab }
+
+with test_tabs
+
+fn values(tab: BrowserTab) -> List<Text> {
+  tab.texts(css("#worksheet .value"))
+    .chunks(tab.count(css("#worksheet tbody tr")))
+    .map(row => row.join(" "))
+}
+
+fn step_on(tab: BrowserTab, steps: Int) {
+  for _ in 0..steps { tab.click("Next") }
+}
+
+test "the worksheet shows what working by hand gives" {
+  tab = open_tab("/")
+  expect tab.is_disabled("Back") and tab.is_visible("Step 1 of 13")
+  step_on(tab, 1)
+  expect tab.texts(css(".cut")) == ["−4", "−9", "−6", "−6", "−6"]
+  expect values(tab) == ["0 21 21 7 22", "0 13 14 ✕ 11", "15 5 2 7 0", "0 ✕ 20 15 2", "0 9 ✕ 17 6"]
+  step_on(tab, 1)
+  expect tab.texts(css("#worksheet tfoot td")) == ["", "", "−5", "−2", "−7", "", ""]
+  expect values(tab) == ["0 16 19 0 22", "0 8 12 ✕ 11", "15 0 0 0 0", "0 ✕ 18 8 2", "0 4 ✕ 10 6"]
+
+  step_on(tab, 4)
+  expect tab.texts(css("tr:has(.row-line) th")) == ["Ana", "Cleo"]
+  expect tab.texts(css(".column-line .value")) == ["0", "0", "15", "0", "0"]
+  expect tab.texts(css(".smallest .value")) == ["2"]
+  step_on(tab, 1)
+  expect values(tab) == ["2 16 19 0 22", "0 6 10 ✕ 9", "17 0 0 0 0", "0 ✕ 16 6 0", "0 2 ✕ 8 4"]
+  expect tab.texts(css(".column-line del")) == ["0", "15"]
+}
+
+test "the last step goes back to the original times" {
+  tab = open_tab("/")
+  original = values(tab)
+  step_on(tab, 12)
+  expect tab.is_disabled("Next") and values(tab) == original
+  expect tab.texts(css(".paired .value")) == ["11", "9", "8", "8", "15"]
+  tab.click("Back")
+  expect tab.is_visible("Make room for Eli")
+}

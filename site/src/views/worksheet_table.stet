@@ -1,0 +1,95 @@
+// The worksheet at one step, with its zeros, pairs and lines marked.
+import ../rules/board { Board }
+import ../rules/hungarian { Step }
+import ../rules/times { Pair }
+import ../rules/worksheet { Worksheet }
+import ../words/narration { name_at }
+import ../words/phrases { count_of_m, cut_text, value_text }
+
+pub view WorksheetTable(board: Board, before: Worksheet, step: Step) {
+  <table
+    class="matrix"
+    id="worksheet"
+    aria-label="Worksheet"
+    style.--columns="{step.sheet.side + 1}"
+    class.finished={step.move is :finish}
+  >
+    <thead>
+      <tr>
+        <td></td>
+        for column in 0..step.sheet.side {
+          <th scope="col" class.muted={column >= board.orders.size}>
+            {name_at(board.orders, column)}
+          </th>
+        }
+        <td class="margin"></td>
+      </tr>
+    </thead>
+    <tbody>
+      for row in 0..step.sheet.side {
+        <tr>
+          <th scope="row" class.muted={row >= board.couriers.size}>
+            {name_at(board.couriers, row)}
+          </th>
+          for column in 0..step.sheet.side {
+            <WorksheetCell before={before} step={step} row={row} column={column}/>
+          }
+          <td class="margin">
+            if step.move is :subtract_rows { <Cut amount={step.sheet.row_cuts[row]}/> }
+          </td>
+        </tr>
+      }
+    </tbody>
+    <tfoot>
+      <tr>
+        <td></td>
+        for column in 0..step.sheet.side {
+          <td>
+            if step.move is :subtract_columns { <Cut amount={step.sheet.column_cuts[column]}/> }
+          </td>
+        }
+        <td></td>
+      </tr>
+    </tfoot>
+  </table>
+}
+
+view Cut(amount: Int) {
+  if amount > 0 { <span class="cut">{cut_text(amount)}</span> }
+}
+
+view WorksheetCell(before: Worksheet, step: Step, row: Size, column: Size) {
+  live value = step.sheet.value(row, column)
+  live was = before.value(row, column)
+  live is_stand_in = row >= step.sheet.times.couriers or column >= step.sheet.times.orders
+  live minutes = step.sheet.times.minutes(row, column)
+  live is_crossed = not @is_stand_in and @minutes is none
+  live cover = step.move.cover_shown()
+
+  <td
+    class="cell"
+    class.crossed={@is_crossed}
+    class.stand-in={@is_stand_in}
+    class.zero={@value == 0 and step.move is not :finish}
+    class.paired={step.sheet.pairs.couriers[column] == row}
+    class.row-line={@cover is some(cover) and cover.lines.rows[row]}
+    class.column-line={@cover is some(cover) and cover.lines.columns[column]}
+    class.smallest={@cover?.smallest == Pair { courier: row, order: column }}
+  >
+    if step.move is :finish {
+      <span class="value">
+        if @minutes is some(minutes) { "{minutes}" } else if @is_crossed { "✕" } else { "–" }
+      </span>
+    } else if @is_crossed and count_of_m(@value) > 0 and not needs_m(step) {
+      <span class="value">"✕"</span>
+    } else {
+      if @was != @value { <del>{value_text(@was)}</del> }
+      <span class="value" class.long={value_text(@value).size > 3} key={@value}>
+        {value_text(@value)}
+      </span>
+    }
+  </td>
+}
+
+// A crossed-out cell's exact value is only worth showing when the lines leave nothing smaller.
+fn needs_m(step: Step) -> Bool { step.move is :cover(cover) and count_of_m(cover.amount) > 0 }
