@@ -18,6 +18,16 @@ pub fn Plan.has(self, pair: Pair) -> Bool {
 
 pub fn Plan.is_busy(self, courier: Size) -> Bool { @couriers.has(courier) }
 
+// Returns the pairs, from the first order to the last.
+pub fn Plan.list(self) -> List<Pair> {
+  var pairs = List<Pair>()
+  for order, entry in @couriers {
+    if entry is some(courier) { pairs.push(Pair { courier, order }) }
+  }
+
+  pairs
+}
+
 // Whoever had the order before is free again.
 pub fn Plan.assign(edit self, courier: Size, order: Size) {
   proved require order < @couriers.size and not @is_busy(courier)

@@ -57,7 +57,13 @@ pub fn Search.smallest_missed(self, sheet: Worksheet) -> Pair {
   }
 
   proof full_when_all_busy(sheet.pairs)
-  missed = missed_cells(@lines)
+  missed = sheet.cells().filter(cell => @lines.miss(cell.courier, cell.order))
+  prove every courier in 0..sheet.side {
+    every order in 0..sheet.side {
+      missed.has(Pair { courier, order }) == @lines.miss(courier, order)
+    }
+  }
+
   missed.min_by(cell => preference(sheet, cell))
     else panic("the lines miss the cell where a free row meets a free column")
 }
@@ -66,29 +72,6 @@ pub fn Search.smallest_missed(self, sheet: Worksheet) -> Pair {
 fn preference(sheet: Worksheet, cell: Pair) -> (Int, Bool, Bool) {
   (row, column) = (cell.courier, cell.order)
   (sheet.value(row, column), sheet.is_paired(column), sheet.pairs.is_busy(row))
-}
-
-fn missed_cells(lines: Lines) -> List<Pair> {
-  claim every cell in result {
-    cell.courier < lines.rows.size
-      and cell.order < lines.columns.size
-      and lines.miss(cell.courier, cell.order)
-  }
-
-  claim every courier in 0..lines.rows.size {
-    every order in 0..lines.columns.size {
-      if lines.miss(courier, order) { result.has(Pair { courier, order }) }
-    }
-  }
-
-  var cells = List<Pair>()
-  for courier in 0..lines.rows.size {
-    for order in 0..lines.columns.size {
-      if lines.miss(courier, order) { cells.push(Pair { courier, order }) }
-    }
-  }
-
-  cells
 }
 
 // Returns the pairs as they'd be if this zero were one of them.

@@ -1,6 +1,6 @@
 // The working copy of the table, and the moves that the Hungarian method makes on it.
 import ./plan { Plan }
-import ./times { Count, Times }
+import ./times { Count, Pair, Times }
 
 // This is the textbook's "M". It's more than any plan's minutes can add up to, so serving one more
 // order always matters more than saving time.
@@ -55,6 +55,24 @@ pub fn Worksheet.new(times: Times) -> Worksheet {
 
 pub fn Worksheet.value(self, row: Size, column: Size) -> Int {
   price(@times, row, column) - @row_cuts[row] - @column_cuts[column]
+}
+
+pub fn Worksheet.cells(self) -> List<Pair> {
+  claim every cell in result { cell.courier < @side and cell.order < @side }
+  claim every courier in 0..@side {
+    every order in 0..@side { result.has(Pair { courier, order }) }
+  }
+
+  var cells = List<Pair>()
+  for courier in 0..@side {
+    for order in 0..@side { cells.push(Pair { courier, order }) }
+  }
+
+  cells
+}
+
+pub fn Worksheet.zeros(self) -> List<Pair> {
+  @cells().filter(cell => @value(cell.courier, cell.order) == 0)
 }
 
 pub fn Worksheet.is_paired(self, column: Size) -> Bool { @pairs.couriers[column] is not none }

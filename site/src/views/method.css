@@ -6,10 +6,28 @@
 
 .stage {
   display: grid;
-  grid-template-columns: minmax(0, 1fr) minmax(0, 21rem);
+  grid-template-columns: minmax(0, 1fr) minmax(0, 24rem);
   gap: 0 1rem;
   align-items: start;
 }
+
+.legend {
+  display: flex;
+  flex-wrap: wrap;
+  gap: 0.3rem 1.4rem;
+  margin: 0;
+  padding: 0;
+  color: var(--muted-foreground);
+  font-size: 0.8rem;
+}
+
+.legend li { display: flex; align-items: center; gap: 0.45rem; margin: 0; }
+.legend i { width: 1.4rem; }
+.key-pair { border-top: 4px solid var(--best); }
+.key-zero { border-top: 2px solid color-mix(in srgb, var(--best) 35%, var(--card)); }
+.key-dropped { border-top: 2px dotted var(--nearest); }
+.key-placeholder { border-top: 2px dashed; }
+.key-line { border-top: 10px solid color-mix(in srgb, var(--line) 38%, transparent); }
 
 @media (width < 56rem) {
   .stage { grid-template-columns: minmax(0, 1fr); }

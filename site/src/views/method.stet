@@ -3,6 +3,7 @@ import icons { Icon }
 import ../desk
 import ../replay
 import ../words/narration { narrate }
+import ./pairs_drawing { PairsDrawing }
 import ./worksheet_table { WorksheetTable }
 
 pub view Method() {
@@ -18,8 +19,20 @@ pub view Method() {
       <div class="scroller">
         <WorksheetTable board={desk.board} before={replay.before} step={replay.step}/>
       </div>
+      <PairsDrawing board={desk.board} before={replay.before} step={replay.step}/>
     </div>
+    <Legend/>
   </div>
+}
+
+view Legend() {
+  <ul class="legend">
+    <li><i class="key-pair"></i>"Pair"</li>
+    <li><i class="key-zero"></i>"Zero, which could be a pair"</li>
+    <li><i class="key-dropped"></i>"Pair just given up"</li>
+    <li><i class="key-placeholder"></i>"Only holds a place"</li>
+    <li><i class="key-line"></i>"Covering line"</li>
+  </ul>
 }
 
 view Controls() {

@@ -40,3 +40,32 @@ test "the last step goes back to the original times" {
   tab.click("Back")
   expect tab.is_visible("Make room for Eli")
 }
+
+// Reads from the paths' own coordinates which courier is joined to which order.
+fn joined(tab: BrowserTab, kind: Str) -> List<Text> {
+  var links = List<Text>()
+  for row, courier in tab.texts(css("#worksheet tbody th")) {
+    for column, order in tab.texts(css("#worksheet thead th")) {
+      path = css("path.{kind}[d^='M0 {row * 100 + 50} '][d$=' {column * 100 + 50}']")
+      if tab.count(path) > 0 { links.push("{courier}-{order}") }
+    }
+  }
+
+  links
+}
+
+test "the drawing follows the pairs as they change" {
+  tab = open_tab("/")
+  expect joined(tab, "pair") == []
+  step_on(tab, 1)
+  expect joined(tab, "zero") == ["Ana-Priya", "Ben-Priya", "Cleo-Tom", "Dev-Priya", "Eli-Priya"]
+  step_on(tab, 3)
+  expect joined(tab, "pair") == ["Ana-Priya", "Cleo-Quinn"]
+  expect tab.attribute(css("#drawing"), "aria-label") == "Ana with Priya and Cleo with Quinn"
+  step_on(tab, 1)
+  expect joined(tab, "pair") == ["Ana-Sam", "Ben-Priya", "Cleo-Quinn"]
+  expect joined(tab, "dropped") == ["Ana-Priya"]
+  step_on(tab, 7)
+  expect joined(tab, "pair") == ["Ana-Sam", "Ben-Priya", "Cleo-Rosa", "Dev-Tom", "Eli-Quinn"]
+  expect tab.texts(css("#drawing .wait")) == ["9 min", "15 min", "8 min", "11 min", "8 min"]
+}

@@ -1,7 +1,12 @@
 // Small pieces of English that several parts of the page share.
+import ../rules/times { Minutes }
 import ../rules/worksheet { crossed_price }
 
 pub fn minutes_text(minutes: Int) -> Text { minutes.with_noun("minute", "minutes") }
+
+pub fn wait_text(wait: Minutes?) -> Text {
+  if wait is some(minutes) { "{minutes} min" } else { "not served" }
+}
 
 // Joins items as in "a, b and c".
 pub fn listed(items: [Text]) -> Text {

@@ -1,0 +1,47 @@
+#drawing { display: grid; grid-template-columns: 6.75rem minmax(0, 1fr) 7rem; }
+
+.side > small { display: grid; align-items: center; height: var(--head-height); color: var(--muted-foreground); }
+.couriers { text-align: end; }
+
+.person { display: flex; align-items: center; gap: 0.45rem; height: var(--row-height); }
+
+.name {
+  flex: 1;
+  overflow: hidden;
+  font-size: 0.9rem;
+  font-weight: 600;
+  line-height: 1.25;
+  text-overflow: ellipsis;
+  white-space: nowrap;
+}
+
+.wait { display: block; color: var(--nearest); font-size: 0.8rem; font-weight: 400; }
+.paired .wait { color: var(--best); }
+
+.disc {
+  display: grid;
+  flex: none;
+  place-items: center;
+  width: 2.1rem;
+  height: 2.1rem;
+  border: 2px solid var(--hatch);
+  border-radius: 50%;
+  color: var(--muted-foreground);
+  transition: all 0.4s;
+}
+
+.paired .disc { border-color: var(--best); background: var(--best); color: var(--card); }
+.stand-in .disc { border: 2px dashed; background: none; color: var(--muted-foreground); }
+.stand-in .name { color: var(--muted-foreground); font-size: 0.8rem; font-style: italic; font-weight: 400; }
+
+svg {
+  width: 100%;
+  height: calc(var(--rows) * var(--row-height));
+  margin-top: var(--head-height);
+}
+
+path { fill: none; vector-effect: non-scaling-stroke; animation: fade-in 0.6s; }
+.zero { stroke: color-mix(in srgb, var(--best) 35%, var(--card)); stroke-width: 1.5; }
+.dropped { stroke: var(--nearest); stroke-width: 2; stroke-dasharray: 2 4; }
+.pair { stroke: var(--best); stroke-width: 4; transition: d 0.7s ease-in-out; }
+.placeholder { stroke: var(--muted-foreground); stroke-width: 2.5; stroke-dasharray: 7 5; }

@@ -1,0 +1,87 @@
+// Couriers on the left and orders on the right, joined by the zeros and the pairs at one step.
+import icons { Icon }
+import ../rules/board { Board }
+import ../rules/hungarian { Step }
+import ../rules/times { Pair }
+import ../rules/worksheet { Worksheet }
+import ../words/narration { name_at }
+import ../words/phrases { listed, wait_text }
+
+pub view PairsDrawing(board: Board, before: Worksheet, step: Step) {
+  // The stand-ins, and the pairs that only held a place, go once the answer is read off.
+  live is_finished = step.move is :finish
+  live pairs = if @is_finished { step.sheet.real_pairs() } else { step.sheet.pairs }
+  live rows = if @is_finished { board.couriers.size } else { step.sheet.side }
+
+  <div id="drawing" role="img" aria-label={description(board, @pairs.list())}>
+    <div class="side couriers">
+      <small>"Couriers"</small>
+      for row in 0..@rows {
+        <div
+          class="person"
+          class.paired={@pairs.is_busy(row)}
+          class.stand-in={row >= board.couriers.size}
+        >
+          <span class="name">{name_at(board.couriers, row)}</span>
+          <span class="disc"><Icon name={icons.bike}/></span>
+        </div>
+      }
+    </div>
+    <svg
+      viewBox="0 0 100 {step.sheet.side * 100}"
+      preserveAspectRatio="none"
+      style.--rows="{step.sheet.side}"
+    >
+      if not @is_finished {
+        for zero in step.sheet.zeros() key (zero.courier, zero.order) {
+          <path
+            class="zero"
+            class.dropped={before.pairs.has(zero) and not @pairs.has(zero)}
+            d={curve(zero)}
+          />
+        }
+      }
+      // With the courier as its key, a line swings over to its new order.
+      for pair in @pairs.list() key pair.courier {
+        <path
+          class="pair"
+          class.placeholder={not step.sheet.times.allows(pair.courier, pair.order)}
+          d={curve(pair)}
+        />
+      }
+    </svg>
+    <div class="side orders">
+      <small>"Orders"</small>
+      for column, courier in @pairs.couriers key column {
+        <div
+          class="person"
+          class.paired={courier is not none}
+          class.stand-in={column >= board.orders.size}
+        >
+          <span class="disc"><Icon name={icons.utensils}/></span>
+          <span class="name">
+            {name_at(board.orders, column)}
+            if @is_finished {
+              " " <b class="wait">{wait_text(@pairs.wait(board.times(), column))}</b>
+            }
+          </span>
+        </div>
+      }
+    </div>
+  </div>
+}
+
+// Each row is 100 units high, and a line meets it halfway down.
+fn curve(pair: Pair) -> Text {
+  (from, to) = (pair.courier * 100 + 50, pair.order * 100 + 50)
+  "M0 {from} C45 {from} 55 {to} 100 {to}"
+}
+
+fn description(board: Board, pairs: [Pair]) -> Text {
+  if pairs.is_empty() { return "No pairs" }
+  listed(
+    pairs.map(
+      pair => "{name_at(board.couriers, pair.courier)} with {name_at(board.orders, pair.order)}"
+    )
+  )
+}
