@@ -1,11 +1,72 @@
-// Which step of the method is showing.
+// Which step of the method is showing, and whether it's moving on by itself.
 import ./desk
+import ./rules/hungarian { Move }
+
+pub table Speed | label: Str | pause: Duration {
+  slow          | "Slow"     | 6s
+  normal        | "Normal"   | 3s
+  fast          | "Fast"     | 1s
+}
+
+pub table Phase | label: Str {
+  start         | "Start"
+  rows          | "Row minimums"
+  columns       | "Column minimums"
+  matching      | "Match zeros"
+  cover         | "Cover"
+  adjust        | "Adjust"
+  total         | "Total"
+}
+
+pub table phase_of(move: Move) -> Phase {
+  :start              => :start
+  :subtract_rows      => :rows
+  :subtract_columns   => :columns
+  :pair or :break_tie => :matching
+  :cover(_)           => :cover
+  :adjust(_)          => :adjust
+  :finish             => :total
+}
 
 pub var position: Size = 0
+pub var is_playing = false
+pub var speed = Speed.normal
 
 pub live steps = desk.best.steps
 pub live step = @steps[@position]
 pub live before = @steps[max(@position, 1) - 1].sheet
 pub live is_at_end = @position == @steps.size - 1
 
-pub fn go_to(wanted: Int) { @position = wanted.clamp(0, @steps.size - 1) }
+// Choosing a step by hand pauses the replay there.
+pub fn go_to(wanted: Int) {
+  @position = wanted.clamp(0, @steps.size - 1)
+  @is_playing = false
+}
+
+// Goes to the phase's next step, or round to its first if there are no more.
+pub fn go_to_phase(phase: Phase) {
+  for ahead in 1..=@steps.size {
+    index = (@position + ahead) % @steps.size
+    if phase_of(@steps[index].move) == phase { return go_to(index) }
+  }
+}
+
+pub fn play_from_start() {
+  @position = 0
+  @is_playing = true
+}
+
+pub fn play_or_pause() {
+  if @is_at_end { play_from_start() } else { @is_playing = not @is_playing }
+}
+
+pub fn set_speed(chosen: Speed) { @speed = chosen }
+
+task advance {
+  run while @is_playing
+  restart on @position, @speed
+
+  await sleep(@speed.pause)
+  @position += 1
+  if @is_at_end { @is_playing = false }
+}

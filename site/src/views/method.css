@@ -1,5 +1,3 @@
-.counter { min-width: 7em; text-align: end; font-variant-numeric: tabular-nums; }
-
 /* There's room for the longer captions, so that the table stays still from step to step. */
 .narration { min-height: 5.25rem; }
 .narration p { margin-top: 0.25rem; color: var(--muted-foreground); }

@@ -1,9 +1,9 @@
 // The section that works through the method.
-import icons { Icon }
 import ../desk
 import ../replay
 import ../words/narration { narrate }
 import ./pairs_drawing { PairsDrawing }
+import ./replay_controls { Controls, Phases }
 import ./worksheet_table { WorksheetTable }
 
 pub view Method() {
@@ -11,6 +11,7 @@ pub view Method() {
 
   <div class="panel">
     <Controls/>
+    <Phases/>
     <div class="narration" aria-live="polite">
       <h3>{@narration.title}</h3>
       <p>{@narration.detail}</p>
@@ -33,16 +34,4 @@ view Legend() {
     <li><i class="key-placeholder"></i>"Only holds a place"</li>
     <li><i class="key-line"></i>"Covering line"</li>
   </ul>
-}
-
-view Controls() {
-  <div class="row controls">
-    <button disabled={replay.position == 0} on.click={replay.go_to(replay.position - 1)}>
-      <Icon name={icons.chevron_left}/>"Back"
-    </button>
-    <button disabled={replay.is_at_end} on.click={replay.go_to(replay.position + 1)}>
-      "Next"<Icon name={icons.chevron_right}/>
-    </button>
-    <span class="muted counter">"Step {replay.position + 1} of {replay.steps.size}"</span>
-  </div>
 }
