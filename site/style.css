@@ -79,6 +79,12 @@ h1, h2, h3, p { margin: 0; }
   overflow-wrap: anywhere;
 }
 
+.two-panels { display: grid; grid-template-columns: minmax(0, 4fr) minmax(0, 3fr); gap: 1rem; }
+
+@media (width < 56rem) {
+  .two-panels { grid-template-columns: minmax(0, 1fr); }
+}
+
 .scroller { overflow-x: auto; }
 
 /* Every table of couriers by orders has this look. */

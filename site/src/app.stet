@@ -1,3 +1,5 @@
+import widgets/toasts
+import ./views/editor { Editor }
 import ./views/method { Method }
 
 view Page() {
@@ -10,7 +12,11 @@ view Page() {
         "serves as many orders as possible, in the fewest minutes overall."
       </p>
     </header>
+    <Chapter number={1} title="Enter each courier's minutes for each order">
+      <div class="two-panels"><Editor/></div>
+    </Chapter>
     <Chapter id="method" number={2} title="Watch the method find the pairs"><Method/></Chapter>
+    <toasts.ToastList/>
   </main>
 }
 

@@ -28,18 +28,19 @@ pub table phase_of(move: Move) -> Phase {
   :finish             => :total
 }
 
-pub var position: Size = 0
+var chosen_position: Size = 0
 pub var is_playing = false
 pub var speed = Speed.normal
 
 pub live steps = desk.best.steps
+pub live position: Size = min(@chosen_position, @steps.size - 1)
 pub live step = @steps[@position]
 pub live before = @steps[max(@position, 1) - 1].sheet
 pub live is_at_end = @position == @steps.size - 1
 
 // Choosing a step by hand pauses the replay there.
 pub fn go_to(wanted: Int) {
-  @position = wanted.clamp(0, @steps.size - 1)
+  @chosen_position = wanted.clamp(0, @steps.size - 1)
   @is_playing = false
 }
 
@@ -52,7 +53,7 @@ pub fn go_to_phase(phase: Phase) {
 }
 
 pub fn play_from_start() {
-  @position = 0
+  @chosen_position = 0
   @is_playing = true
 }
 
@@ -62,11 +63,18 @@ pub fn play_or_pause() {
 
 pub fn set_speed(chosen: Speed) { @speed = chosen }
 
+// A step's number means nothing in a different table's working.
+task rewind {
+  restart on @steps[0].sheet
+
+  @chosen_position = 0
+}
+
 task advance {
   run while @is_playing
   restart on @position, @speed
 
   await sleep(@speed.pause)
-  @position += 1
+  @chosen_position = @position + 1
   if @is_at_end { @is_playing = false }
 }

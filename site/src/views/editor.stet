@@ -1,0 +1,60 @@
+// The table of times, with its tools.
+import icons { Icon }
+import widgets/menus
+import ../desk
+import ../rules/board { Side }
+import ../rules/examples { Example }
+import ../words/phrases { minutes_text }
+import ./times_table { TimesTable, focus_name }
+
+pub view Editor() {
+  var is_crossing = false
+  live blanks = desk.board.cells.sum(row => row.count(cell => cell.is_blank()))
+
+  <div class="panel">
+    <div class="row">
+      <div class="segmented" role="group" aria-label="What a click on a cell does">
+        <button aria-pressed={not @is_crossing} on.click={@is_crossing = false}>
+          <Icon name={icons.pencil}/>"Type minutes"
+        </button>
+        <button aria-pressed={@is_crossing} on.click={@is_crossing = true}>
+          <Icon name={icons.x}/>"Cross out"
+        </button>
+      </div>
+      <span class="end"></span>
+      <ExampleMenu/>
+    </div>
+    <div class="scroller"><TimesTable is_crossing={@is_crossing}/></div>
+    if @blanks > 0 {
+      <p class="muted">
+        "{@blanks.with_noun("cell is", "cells are")} blank. A blank counts as crossed out until it has a time."
+      </p>
+    }
+    <div class="row foot">
+      for side in Side.all {
+        <button class="small" on.click={add(side)}>
+          <Icon name={icons.plus}/>"Add {side.noun}"
+        </button>
+      }
+      <p id="summary" class="end" role="status">
+        "Best plan: {desk.best.plan.served()} of {desk.times.orders} served in "
+        <b>{minutes_text(desk.best.plan.total(desk.times))}</b>
+      </p>
+    </div>
+  </div>
+}
+
+fn add(side: Side) {
+  if desk.change(board => board.add(side)) { focus_name(side, desk.board.names(side).size - 1) }
+}
+
+view ExampleMenu() {
+  <menus.Menu class="ghost">
+    view label() { "Examples"<Icon name={icons.chevron_down}/> }
+    for example in Example.all {
+      <menus.MenuItem aria-label={example.title} on.click={desk.open(example.board())}>
+        <span class="example">{example.title}<small class="muted">{example.lesson}</small></span>
+      </menus.MenuItem>
+    }
+  </menus.Menu>
+}

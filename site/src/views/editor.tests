@@ -1,0 +1,70 @@
+import test_tabs { css, open_tab }
+import ./helpers { enter, open_example, summary }
+
+with test_tabs
+
+test "the best plan is marked in the table, and follows a new time" {
+  tab = open_tab("/")
+  expect summary(tab) == "5 of 5 served in 51 minutes"
+  enter(tab, "Ben to Sam", "1")
+  expect summary(tab) == "5 of 5 served in 36 minutes"
+  tab.click("Cross out")
+  expect tab.texts(css("#times .chosen")) == ["4", "1", "8", "8", "15"]
+}
+
+test "a crossed-out pairing isn't used, and comes back with its minutes" {
+  tab = open_tab("/")
+  enter(tab, "Ana to Sam", "x")
+  expect tab.value("Ana to Sam") == "✕" and summary(tab) == "5 of 5 served in 63 minutes"
+  tab.click("Cross out")
+  tab.click("Cross out Ana to Sam")
+  expect summary(tab) == "5 of 5 served in 51 minutes"
+}
+
+test "what isn't whole minutes is refused, and the cell keeps its time" {
+  typed = each("7.5", "-2", "1000", "soon")
+  tab = open_tab("/")
+  enter(tab, "Ben to Priya", typed)
+  expect tab.has_text(css(".toast"), "“{typed}” isn't a time.")
+  expect tab.value("Ben to Priya") == "9" and summary(tab) == "5 of 5 served in 51 minutes"
+}
+
+test "Enter and the arrows keep what was typed, and move on" {
+  tab = open_tab("/")
+  enter(tab, "Ben to Priya", "8")
+  expect tab.is_focused("Cleo to Priya")
+  tab.type("Cleo to Rosa", "6")
+  tab.press("right")
+  expect tab.is_focused("Cleo to Sam")
+  enter(tab, "Eli to Quinn", "11")
+  expect tab.is_focused("Eli to Quinn") and summary(tab) == "5 of 5 served in 44 minutes"
+}
+
+test "a new courier is only used once they have a time" {
+  tab = open_tab("/")
+  tab.click("Add courier")
+  expect tab.is_focused("Name of courier 6") and tab.screen().contains("5 cells are blank.")
+  expect summary(tab) == "5 of 5 served in 51 minutes"
+  enter(tab, "Name of courier 6", "Ana")
+  expect tab.value("Name of courier 6") == "Courier 6"
+  enter(tab, "Name of courier 6", "Fay")
+  enter(tab, "Fay to Tom", "2")
+  expect summary(tab) == "5 of 5 served in 42 minutes"
+}
+
+test "removing people shrinks the table, and starts the method again" {
+  tab = open_tab("/")
+  tab.click("Total")
+  for name in ["Ana", "Ben", "Cleo", "Dev"] { tab.click("Remove courier {name}") }
+  tab.click("Remove order Priya")
+  expect tab.is_disabled("Remove courier Eli") and summary(tab) == "1 of 4 served in 12 minutes"
+  expect tab.value("Step") == "1"
+}
+
+test "an example replaces the table" {
+  tab = open_tab("/")
+  open_example(tab, "Blank table")
+  expect summary(tab) == "0 of 3 served in 0 minutes"
+  open_example(tab, "Only one van")
+  expect summary(tab) == "3 of 4 served in 39 minutes"
+}

@@ -1,0 +1,13 @@
+import test_tabs { BrowserTab, css }
+
+pub fn enter(tab: BrowserTab, field: Str, text: Str) {
+  tab.type(field, text)
+  tab.press("enter")
+}
+
+pub fn open_example(tab: BrowserTab, title: Str) {
+  tab.click("Examples")
+  tab.click(title)
+}
+
+pub fn summary(tab: BrowserTab) -> Text { tab.texts(css("#summary"))[0].replace("Best plan: ", "") }

@@ -1,0 +1,125 @@
+// The table in which the analyst enters names and minutes, and crosses pairings out.
+import browser
+import icons { Icon }
+import extra/data_table/cells
+import ../desk
+import ../rules/board { Cell, Side }
+import ../rules/times { Pair }
+
+pub view TimesTable(is_crossing: Bool) {
+  <table
+    class="matrix"
+    id="times"
+    aria-label="Delivery times"
+    style.--columns="{desk.board.orders.size + 1}"
+  >
+    <thead>
+      <tr>
+        <td></td>
+        for order, name in desk.board.orders key order {
+          <th scope="col"><NameField side={:orders} index={order} name={name}/></th>
+        }
+        <td class="margin"></td>
+      </tr>
+    </thead>
+    <tbody>
+      for courier, name in desk.board.couriers key courier {
+        <tr>
+          <th scope="row"><NameField side={:couriers} index={courier} name={name}/></th>
+          for order, cell in desk.board.cells[courier] key order {
+            <TimeCell
+              pair={Pair { courier, order }}
+              cell={cell}
+              label="{name} to {desk.board.orders[order]}"
+              is_crossing={is_crossing}
+            />
+          }
+          <td><RemoveButton side={:couriers} index={courier} name={name}/></td>
+        </tr>
+      }
+    </tbody>
+    <tfoot>
+      <tr>
+        <td></td>
+        for order, name in desk.board.orders key order {
+          <td><RemoveButton side={:orders} index={order} name={name}/></td>
+        }
+        <td></td>
+      </tr>
+    </tfoot>
+  </table>
+}
+
+pub fn focus_name(side: Side, index: Size) { Window.focus("name-{side.name}-{index}") }
+
+view NameField(side: Side, index: Size, name: Str) {
+  <input
+    id="name-{side.name}-{index}"
+    aria-label="Name of {side.noun} {index + 1}"
+    autocomplete="off"
+    value={name}
+    on.focus={select_all(event.handle)}
+    on.change={desk.change(board => board.rename(side, index, value))}
+  />
+}
+
+view RemoveButton(side: Side, index: Size, name: Str) {
+  <button
+    class="icon ghost small remove"
+    aria-label="Remove {side.noun} {name}"
+    disabled={desk.board.names(side).size == 1}
+    on.click={desk.change(board => board.remove(side, index))}
+  >
+    <Icon name={icons.trash_2}/>
+  </button>
+}
+
+view TimeCell(pair: Pair, cell: Cell, label: Str, is_crossing: Bool) {
+  <td class="cell" class.crossed={cell.is_crossed} class.chosen={desk.best.plan.has(pair)}>
+    if is_crossing {
+      <button
+        class="plain"
+        aria-label="Cross out {label}"
+        aria-pressed={cell.is_crossed}
+        on.click={desk.change(board => board.toggle_cross(pair))}
+      >
+        {cell_text(cell)}
+      </button>
+    } else {
+      <input
+        id="time-{pair.courier}-{pair.order}"
+        aria-label={label}
+        inputmode="numeric"
+        autocomplete="off"
+        placeholder="min"
+        value={cell_text(cell)}
+        on.focus={select_all(event.handle)}
+        on.change={desk.change(board => board.type_in(pair, value))}
+        on.keydown={move_focus(pair, event)}
+      />
+    }
+  </td>
+}
+
+fn cell_text(cell: Cell) -> Text {
+  if cell.is_crossed { return "✕" }
+  if cell.minutes is some(minutes) { "{minutes}" } else { "" }
+}
+
+// As in a spreadsheet, typing in a cell replaces what was there.
+fn select_all(handle: EventHandle) {
+  if browser.event_of(handle)?.target?.as<HTMLInputElement>() is some(field) { field.select() }
+}
+
+// The arrows and Enter move among the cells.
+fn move_focus(from: Pair, press: KeyEvent) {
+  if press.shift or press.alt { return }
+  key = if press.key == "Enter" { "ArrowDown" } else { press.key }
+  move = cells.move_for(key, press.ctrl or press.meta, false) else return
+  last = cells.Cell { line: desk.times.couriers - 1, column: desk.times.orders - 1 }
+  here = cells.Cell { line: from.courier, column: from.order }
+  next = here.after(move, last, desk.times.couriers)
+  if next == here { return }
+  press.prevent_default()
+  Window.focus("time-{next.line}-{next.column}")
+}
