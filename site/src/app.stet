@@ -1,4 +1,5 @@
 import widgets/toasts
+import ./views/answer { Answer }
 import ./views/editor { Editor }
 import ./views/method { Method }
 
@@ -12,8 +13,8 @@ view Page() {
         "serves as many orders as possible, in the fewest minutes overall."
       </p>
     </header>
-    <Chapter number={1} title="Enter each courier's minutes for each order">
-      <div class="two-panels"><Editor/></div>
+    <Chapter number={1} title="Enter the minutes, and pick who's asking">
+      <div class="two-panels"><Editor/><Answer/></div>
     </Chapter>
     <Chapter id="method" number={2} title="Watch the method find the pairs"><Method/></Chapter>
     <toasts.ToastList/>

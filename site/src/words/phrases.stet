@@ -1,4 +1,5 @@
 // Small pieces of English that several parts of the page share.
+import ../rules/effects { Effect }
 import ../rules/times { Minutes }
 import ../rules/worksheet { crossed_price }
 
@@ -6,6 +7,16 @@ pub fn minutes_text(minutes: Int) -> Text { minutes.with_noun("minute", "minutes
 
 pub fn wait_text(wait: Minutes?) -> Text {
   if wait is some(minutes) { "{minutes} min" } else { "not served" }
+}
+
+pub fn effect_text(effect: Effect) -> Text {
+  match effect {
+    :rescued => "now served"
+    :sooner(minutes) => "{minutes} min sooner"
+    :same => "no change"
+    :later(minutes) => "{minutes} min longer"
+    :stranded => "no longer served"
+  }
 }
 
 // Joins items as in "a, b and c".

@@ -1,0 +1,61 @@
+// The panel that answers one customer's question.
+import icons { Icon }
+import widgets/tabs
+import widgets/toasts
+import ../desk
+import ../rules/reasons { most_aggrieved }
+import ../words/explanation { Alternative, explain }
+import ./effect_badge { EffectBadge }
+
+pub view Answer() {
+  // The customer is remembered by name, since their column may move or go.
+  var asked: Text? = none
+  live order = desk.board.orders.find_where(name => @asked == name)
+    else most_aggrieved(desk.times, desk.best.plan)
+  live explanation = explain(desk.board, desk.best.plan, @order)
+
+  <div class="panel" id="answer">
+    <tabs.Tabs
+      id="customers"
+      aria-label="Who's asking?"
+      items={desk.board.orders}
+      selected={desk.board.orders[@order]}
+      on.select={@asked = value}
+    >
+      view label(name) { {name} }
+    </tabs.Tabs>
+    <tabs.Panel id="customers" class="reply">
+      <h3>{@explanation.title}</h3>
+      <p>{@explanation.situation}</p>
+      if @explanation.alternative is some(alternative) { <KnockOns alternative={alternative}/> }
+      <div class="row foot">
+        <button class="ghost" on.click={copy_answer(@explanation.plain_text())}>
+          <Icon name={icons.clipboard}/>"Copy answer"
+        </button>
+      </div>
+    </tabs.Panel>
+  </div>
+}
+
+view KnockOns(alternative: Alternative) {
+  <p class="muted">{alternative.premise}</p>
+  <ul>
+    for knock_on in alternative.knock_ons {
+      <li>
+        <span><b>{knock_on.customer}</b>" gets {knock_on.courier} "</span>
+        <EffectBadge effect={knock_on.effect}/>
+      </li>
+    }
+  </ul>
+  <p class="verdict">{alternative.verdict}</p>
+}
+
+action copy_answer(text: Text) {
+  skip if running
+
+  if await Clipboard.write(text) {
+    toasts.show("The answer is copied.", kind: :success)
+  } else {
+    toasts.show("This browser wouldn't copy it.", kind: :warning)
+  }
+}

@@ -1,0 +1,37 @@
+import test_tabs { css, open_tab, role }
+import ./helpers { enter }
+
+with test_tabs
+
+test "the page opens on the customer with most to complain of" {
+  tab = open_tab("/")
+  expect tab.texts(css("#answer :is(h3, p, li)")) == [
+    "Why didn't Priya get Ana?",
+    "Ana is nearest, 4 minutes away, but goes to Sam. Priya waits 9 minutes for Ben.",
+    "If Ana went to Priya, then at best:",
+    "Priya gets Ana 5 min sooner",
+    "Rosa gets Ben 15 min longer",
+    "Sam gets Cleo 2 min longer",
+    "The total wait would rise from 51 to 63 minutes.",
+  ]
+}
+
+test "the answer stays with its customer as the table changes" {
+  tab = open_tab("/")
+  tab.click(role(:tab, "Rosa"))
+  tab.click("Remove order Priya")
+  expect tab.is_visible("Rosa did get the nearest courier")
+  enter(tab, "Ana to Rosa", "7")
+  expect tab.is_visible("Why didn't Rosa get Ana?")
+  tab.click("Remove order Rosa")
+  expect tab.is_visible("Why didn't Tom get Cleo?")
+}
+
+test "the answer can be copied" {
+  tab = open_tab("/")
+  tab.click(role(:tab, "Sam"))
+  tab.click("Copy answer")
+  expect tab.copied()
+    == "Sam did get the nearest courier\n"
+      + "Sam waits 11 minutes for Ana. Nobody who can take this order is nearer."
+}

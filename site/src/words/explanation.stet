@@ -1,0 +1,97 @@
+// The answer to a customer who asks why the nearest courier didn't come.
+import ../rules/board { Board }
+import ../rules/effects { Effect, effect_of }
+import ../rules/plan { Plan }
+import ../rules/reasons { WhatIf, no_loss, reason_for }
+import ../rules/times { Pair }
+import ./phrases { effect_text, minutes_text }
+
+pub data Explanation { title: Text, situation: Text, alternative: Alternative? = none }
+
+// What would follow from sending the nearest courier after all.
+pub data Alternative { pair: Pair, premise: Text, knock_ons: List<KnockOn>, verdict: Text }
+
+pub data KnockOn { key order: Size, customer: Text, courier: Text, effect: Effect }
+
+pub fn explain(board: Board, best: Plan, order: Size) -> Explanation {
+  customer = board.orders[order]
+  match reason_for(board.times(), best, order) {
+    :unreachable => Explanation {
+      title: "Nobody can reach {customer}",
+      situation: "Every pairing for this order is crossed out or blank, so no plan can serve it.",
+    }
+    :got_nearest => Explanation {
+      title: "{customer} did get the nearest courier",
+      situation: "{outcome(board, best, order)} Nobody who can take this order is nearer.",
+    }
+    :passed_over(other) => passed_over(board, best, other)
+  }
+}
+
+fn outcome(board: Board, plan: Plan, order: Size) -> Text {
+  customer = board.orders[order]
+  wait = plan.wait(board.times(), order) else return "{customer} isn't served."
+  "{customer} waits {minutes_text(wait)} for {courier_name(board, plan, order)}."
+}
+
+pub fn courier_name(board: Board, plan: Plan, order: Size) -> Text {
+  board.couriers[plan.couriers[order] else return "nobody"]
+}
+
+fn passed_over(board: Board, best: Plan, other: WhatIf) -> Explanation {
+  Pair { courier, order } = other.pair
+  (nearest, customer) = (board.couriers[courier], board.orders[order])
+  away = board.times().minutes(courier, order) else panic("the nearest courier has a time")
+  elsewhere = best.couriers.find(courier) else panic("a nearer courier who's free would be sent")
+  Explanation {
+    title: "Why didn't {customer} get {nearest}?",
+    situation: "{nearest} is nearest, {minutes_text(away)} away, but goes to {board.orders[elsewhere]}. "
+      + outcome(board, best, order),
+    alternative: Alternative {
+      pair: other.pair,
+      premise: "If {nearest} went to {customer}, then at best:",
+      knock_ons: knock_ons(board, best, other),
+      verdict: verdict(board, best, other),
+    },
+  }
+}
+
+// Lists each order whose courier would change, beginning with the one that was asked about.
+fn knock_ons(board: Board, best: Plan, other: WhatIf) -> List<KnockOn> {
+  times = board.times()
+  var found = List<KnockOn>()
+  for order, customer in board.orders {
+    if best.couriers[order] == other.plan.couriers[order] { continue }
+    effect = effect_of(best.wait(times, order), other.plan.wait(times, order))
+    found.push(KnockOn { order, customer, courier: courier_name(board, other.plan, order), effect })
+  }
+
+  found.sorted_by(knock_on => knock_on.order != other.pair.order)
+}
+
+fn verdict(board: Board, best: Plan, other: WhatIf) -> Text {
+  times = board.times()
+  total = minutes_text(other.plan.total(times))
+  if other.loss == no_loss {
+    "It's a tie. The total would still be {total}, so either plan would do."
+  } else if other.loss.orders > 0 {
+    "Only {other.plan.served().with_noun("order", "orders")} could be served, rather than {best.served()}."
+  } else {
+    "The total wait would rise from {best.total(times)} to {total}."
+  }
+}
+
+// Returns all of it as plain text, to paste into a reply.
+pub fn Explanation.plain_text(self) -> Text {
+  var lines: List<Text> = [@title, @situation]
+  if @alternative is some(alternative) {
+    lines.push(alternative.premise)
+    for it in alternative.knock_ons {
+      lines.push("- {it.customer} gets {it.courier}: {effect_text(it.effect)}")
+    }
+
+    lines.push(alternative.verdict)
+  }
+
+  lines.join("\n")
+}
