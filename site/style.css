@@ -79,7 +79,7 @@ h1, h2, h3, p { margin: 0; }
   overflow-wrap: anywhere;
 }
 
-.two-panels { display: grid; grid-template-columns: minmax(0, 4fr) minmax(0, 3fr); gap: 1rem; }
+.two-panels { display: grid; grid-template-columns: minmax(0, 8fr) minmax(0, 7fr); gap: 1rem; }
 
 @media (width < 56rem) {
   .two-panels { grid-template-columns: minmax(0, 1fr); }
@@ -124,6 +124,11 @@ h1, h2, h3, p { margin: 0; }
   background-image: repeating-linear-gradient(135deg, transparent 0 5px, var(--hatch) 5px 7px);
   color: var(--muted-foreground);
 }
+
+#nearest { --rival: var(--nearest); }
+
+.cell.picked { background-color: var(--rival); color: var(--card); font-weight: 700; }
+.cell.usual { box-shadow: inset 0 0 0 2px var(--best), inset 0 0 0 4px var(--card); }
 
 @keyframes fade-in { from { opacity: 0; } }
 

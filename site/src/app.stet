@@ -2,6 +2,7 @@ import widgets/toasts
 import ./views/answer { Answer }
 import ./views/editor { Editor }
 import ./views/method { Method }
+import ./views/nearest_first { NearestFirst }
 
 view Page() {
   <main>
@@ -17,6 +18,9 @@ view Page() {
       <div class="two-panels"><Editor/><Answer/></div>
     </Chapter>
     <Chapter id="method" number={2} title="Watch the method find the pairs"><Method/></Chapter>
+    <Chapter id="nearest" number={3} title="Compare with nearest-first dispatch">
+      <NearestFirst/>
+    </Chapter>
     <toasts.ToastList/>
   </main>
 }

@@ -1,7 +1,6 @@
 // What a change of plan means for one customer.
-import ./times { Minutes }
+import ./times { Minutes, max_minutes }
 
-// The cases run from the best for the customer to the worst.
 pub type Effect = rescued | sooner(Int) | same | later(Int) | stranded
 
 pub fn effect_of(before: Minutes?, after: Minutes?) -> Effect {
@@ -11,6 +10,17 @@ pub fn effect_of(before: Minutes?, after: Minutes?) -> Effect {
     (some(was), some(now)) if now < was => :sooner(was - now)
     (some(was), some(now)) if now > was => :later(now - was)
     else => :same
+  }
+}
+
+// Sorts effects from the best for the customer to the worst.
+pub fn Effect.rank(self) -> Int {
+  match self {
+    :rescued => -max_minutes - 1
+    :sooner(minutes) => -minutes
+    :same => 0
+    :later(minutes) => minutes
+    :stranded => max_minutes + 1
   }
 }
 

@@ -1,5 +1,6 @@
 .example { display: grid; padding-block: 0.25rem; text-align: start; }
 .foot { margin-top: auto; }
+#summary { margin-inline-start: auto; }
 
 /* This swatch is the key to the table's filled cells. */
 #summary::before {

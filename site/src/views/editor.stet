@@ -4,7 +4,7 @@ import widgets/menus
 import ../desk
 import ../rules/board { Side }
 import ../rules/examples { Example }
-import ../words/phrases { minutes_text }
+import ../words/comparison { score_text }
 import ./times_table { TimesTable, focus_name }
 
 pub view Editor() {
@@ -36,9 +36,8 @@ pub view Editor() {
           <Icon name={icons.plus}/>"Add {side.noun}"
         </button>
       }
-      <p id="summary" class="end" role="status">
-        "Best plan: {desk.best.plan.served()} of {desk.times.orders} served in "
-        <b>{minutes_text(desk.best.plan.total(desk.times))}</b>
+      <p id="summary" role="status">
+        <b>"Best plan: "</b>{score_text(desk.times, desk.best.plan)}
       </p>
     </div>
   </div>

@@ -1,0 +1,49 @@
+// How another plan measures up to the best one.
+import ../rules/board { Board }
+import ../rules/effects { effect_of }
+import ../rules/plan { Plan }
+import ../rules/reasons { Loss }
+import ../rules/times { Times }
+import ./phrases { listed, minutes_text }
+
+pub fn score_text(times: Times, plan: Plan) -> Text {
+  "{plan.served()} of {times.orders} served in {minutes_text(plan.total(times))}"
+}
+
+pub fn headline(subject: Str, loss: Loss) -> Text {
+  if loss.orders > 0 {
+    "{subject} serves {loss.orders.with_noun("order", "orders")} fewer"
+  } else if loss.minutes > 0 {
+    "{subject} adds {minutes_text(loss.minutes)}"
+  } else {
+    "{subject} does just as well"
+  }
+}
+
+pub fn who_loses(board: Board, best: Plan, rival: Plan) -> Text {
+  times = board.times()
+  var delayed = List<Text>(), stranded = List<Text>()
+  for order, customer in board.orders {
+    match effect_of(best.wait(times, order), rival.wait(times, order)) {
+      :later(_) => delayed.push(customer)
+      :stranded => stranded.push(customer)
+      else => {}
+    }
+  }
+
+  if delayed.is_empty() and stranded.is_empty() { return "Nobody waits longer." }
+  sentences = [
+    sentence(delayed, "waits longer", "wait longer"),
+    sentence(stranded, "is no longer served", "are no longer served"),
+  ]
+  sentences.filter_map(it => it).join(" ")
+}
+
+fn sentence(names: [Text], of_one: Str, of_many: Str) -> Text? {
+  if names.is_empty() { return none }
+  "{listed(names)} {if names.size == 1 { of_one } else { of_many }}."
+}
+
+expect headline("It", Loss { orders: 1, minutes: -7 }) == "It serves 1 order fewer"
+expect headline("It", Loss { orders: 0, minutes: 1 }) == "It adds 1 minute"
+expect headline("It", Loss { orders: 0, minutes: 0 }) == "It does just as well"
