@@ -125,6 +125,7 @@ h1, h2, h3, p { margin: 0; }
   color: var(--muted-foreground);
 }
 
+#force { --rival: var(--forced); }
 #nearest { --rival: var(--nearest); }
 
 .cell.picked { background-color: var(--rival); color: var(--card); font-weight: 700; }

@@ -3,6 +3,7 @@ import ./views/answer { Answer }
 import ./views/editor { Editor }
 import ./views/method { Method }
 import ./views/nearest_first { NearestFirst }
+import ./views/what_if { WhatIf }
 
 view Page() {
   <main>
@@ -18,7 +19,10 @@ view Page() {
       <div class="two-panels"><Editor/><Answer/></div>
     </Chapter>
     <Chapter id="method" number={2} title="Watch the method find the pairs"><Method/></Chapter>
-    <Chapter id="nearest" number={3} title="Compare with nearest-first dispatch">
+    <Chapter id="force" number={3} title="Force one pairing, and see who waits longer">
+      <WhatIf/>
+    </Chapter>
+    <Chapter id="nearest" number={4} title="Compare with nearest-first dispatch">
       <NearestFirst/>
     </Chapter>
     <toasts.ToastList/>

@@ -32,7 +32,7 @@ var chosen_position: Size = 0
 pub var is_playing = false
 pub var speed = Speed.normal
 
-pub live steps = desk.best.steps
+pub live steps = desk.forced?.steps else desk.best.steps
 pub live position: Size = min(@chosen_position, @steps.size - 1)
 pub live step = @steps[@position]
 pub live before = @steps[max(@position, 1) - 1].sheet
@@ -52,7 +52,14 @@ pub fn go_to_phase(phase: Phase) {
   }
 }
 
-pub fn play_from_start() {
+// Brings the method into view, and plays it from the start.
+pub fn watch() {
+  play_from_start()
+  Window.focus("play")
+  Window.scroll_to("method")
+}
+
+fn play_from_start() {
   @chosen_position = 0
   @is_playing = true
 }

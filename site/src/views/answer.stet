@@ -3,7 +3,9 @@ import icons { Icon }
 import widgets/tabs
 import widgets/toasts
 import ../desk
+import ../replay
 import ../rules/reasons { most_aggrieved }
+import ../rules/times { Pair }
 import ../words/explanation { Alternative, explain }
 import ./effect_badge { EffectBadge }
 
@@ -29,6 +31,11 @@ pub view Answer() {
       <p>{@explanation.situation}</p>
       if @explanation.alternative is some(alternative) { <KnockOns alternative={alternative}/> }
       <div class="row foot">
+        if @explanation.alternative is some(alternative) {
+          <button on.click={force_and_replay(alternative.pair)}>
+            <Icon name={icons.pin}/>"Force it and replay"
+          </button>
+        }
         <button class="ghost" on.click={copy_answer(@explanation.plain_text())}>
           <Icon name={icons.clipboard}/>"Copy answer"
         </button>
@@ -48,6 +55,11 @@ view KnockOns(alternative: Alternative) {
     }
   </ul>
   <p class="verdict">{alternative.verdict}</p>
+}
+
+fn force_and_replay(pair: Pair) {
+  desk.force(pair)
+  replay.watch()
 }
 
 action copy_answer(text: Text) {

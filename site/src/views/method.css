@@ -1,5 +1,18 @@
+.notice {
+  display: grid;
+  grid-template-columns: auto 1fr auto;
+  align-items: center;
+  gap: 0.6rem;
+  padding: 0.5rem 0.75rem;
+  border-radius: var(--radius);
+  background: color-mix(in srgb, var(--forced) 12%, var(--card));
+}
+
+.notice b, .notice :global(svg) { color: var(--forced); }
+.notice button { background: var(--card); }
+
 /* There's room for the longer captions, so that the table stays still from step to step. */
-.narration { min-height: 5.25rem; }
+.narration { min-height: 4.9rem; }
 .narration p { margin-top: 0.25rem; color: var(--muted-foreground); }
 
 .stage {

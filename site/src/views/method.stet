@@ -1,6 +1,11 @@
 // The section that works through the method.
+import icons { Icon }
 import ../desk
 import ../replay
+import ../rules/plan { Plan }
+import ../rules/reasons { loss_of }
+import ../rules/times { Pair }
+import ../words/comparison { headline, pair_text, who_loses }
 import ../words/narration { narrate }
 import ./pairs_drawing { PairsDrawing }
 import ./replay_controls { Controls, Phases }
@@ -10,6 +15,9 @@ pub view Method() {
   live narration = narrate(desk.board, replay.before, replay.step)
 
   <div class="panel">
+    if desk.forced is some(solution) and desk.board.forced is some(pair) {
+      <ForcedNotice pair={pair} plan={solution.plan}/>
+    }
     <Controls/>
     <Phases/>
     <div class="narration" aria-live="polite">
@@ -20,9 +28,26 @@ pub view Method() {
       <div class="scroller">
         <WorksheetTable board={desk.board} before={replay.before} step={replay.step}/>
       </div>
-      <PairsDrawing board={desk.board} before={replay.before} step={replay.step}/>
+      <PairsDrawing
+        board={desk.board}
+        best={desk.best.plan}
+        before={replay.before}
+        step={replay.step}
+      />
     </div>
     <Legend/>
+  </div>
+}
+
+view ForcedNotice(pair: Pair, plan: Plan) {
+  <div class="notice">
+    <Icon name={icons.pin}/>
+    <p>
+      <b>"Forced: {pair_text(desk.board, pair)}. "</b>
+      "{headline("That", loss_of(desk.times, desk.best.plan, plan))}. "
+      {who_loses(desk.board, desk.best.plan, plan)}
+    </p>
+    <button class="small" on.click={desk.force(none)}>"Release"</button>
   </div>
 }
 

@@ -1,4 +1,4 @@
-#drawing { display: grid; grid-template-columns: 6.75rem minmax(0, 1fr) 7rem; }
+#drawing { display: grid; grid-template-columns: 6.75rem minmax(0, 1fr) 8rem; }
 
 .side > small { display: grid; align-items: center; height: var(--head-height); color: var(--muted-foreground); }
 .couriers { text-align: end; }
@@ -15,8 +15,8 @@
   white-space: nowrap;
 }
 
-.wait { display: block; color: var(--nearest); font-size: 0.8rem; font-weight: 400; }
-.paired .wait { color: var(--best); }
+.wait { display: block; color: var(--best); font-size: 0.8rem; font-weight: 400; }
+.wait.worse { color: var(--nearest); font-weight: 700; }
 
 .disc {
   display: grid;
@@ -44,4 +44,5 @@ path { fill: none; vector-effect: non-scaling-stroke; animation: fade-in 0.6s; }
 .zero { stroke: color-mix(in srgb, var(--best) 35%, var(--card)); stroke-width: 1.5; }
 .dropped { stroke: var(--nearest); stroke-width: 2; stroke-dasharray: 2 4; }
 .pair { stroke: var(--best); stroke-width: 4; transition: d 0.7s ease-in-out; }
+.forced { stroke: var(--forced); }
 .placeholder { stroke: var(--muted-foreground); stroke-width: 2.5; stroke-dasharray: 7 5; }

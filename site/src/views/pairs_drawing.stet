@@ -2,12 +2,14 @@
 import icons { Icon }
 import ../rules/board { Board }
 import ../rules/hungarian { Step }
-import ../rules/times { Pair }
+import ../rules/effects { effect_of }
+import ../rules/plan { Plan }
+import ../rules/times { Minutes, Pair }
 import ../rules/worksheet { Worksheet }
 import ../words/narration { name_at }
-import ../words/phrases { listed, wait_text }
+import ../words/phrases { listed, signed, wait_text }
 
-pub view PairsDrawing(board: Board, before: Worksheet, step: Step) {
+pub view PairsDrawing(board: Board, best: Plan, before: Worksheet, step: Step) {
   // The stand-ins, and the pairs that only held a place, go once the answer is read off.
   live is_finished = step.move is :finish
   live pairs = if @is_finished { step.sheet.real_pairs() } else { step.sheet.pairs }
@@ -45,6 +47,7 @@ pub view PairsDrawing(board: Board, before: Worksheet, step: Step) {
       for pair in @pairs.list() key pair.courier {
         <path
           class="pair"
+          class.forced={board.forced == pair}
           class.placeholder={not step.sheet.times.allows(pair.courier, pair.order)}
           d={curve(pair)}
         />
@@ -62,13 +65,27 @@ pub view PairsDrawing(board: Board, before: Worksheet, step: Step) {
           <span class="name">
             {name_at(board.orders, column)}
             if @is_finished {
-              " " <b class="wait">{wait_text(@pairs.wait(board.times(), column))}</b>
+              " "
+              <Wait
+                wait={@pairs.wait(board.times(), column)}
+                usual={best.wait(board.times(), column)}
+              />
             }
           </span>
         </div>
       }
     </div>
   </div>
+}
+
+// If a forced pairing has changed the wait, this shows by how much.
+view Wait(wait: Minutes?, usual: Minutes?) {
+  live effect = effect_of(usual, wait)
+
+  <b class="wait" class.worse={wait is none or @effect.is_worse()}>
+    {wait_text(wait)}
+    if @effect is :sooner(_) | :later(_) { " ({signed(@effect.rank())})" }
+  </b>
 }
 
 // Each row is 100 units high, and a line meets it halfway down.

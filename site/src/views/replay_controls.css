@@ -1,4 +1,4 @@
-.play { min-width: 6rem; }
+#play { min-width: 6rem; }
 .counter { min-width: 7em; text-align: end; font-variant-numeric: tabular-nums; }
 input { flex: 1 1 10rem; width: auto; }
 select { width: auto; }

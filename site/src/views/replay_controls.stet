@@ -3,7 +3,7 @@ import ../replay { Phase, Speed, phase_of }
 
 pub view Controls() {
   <div class="row">
-    <button class="primary play" on.click={replay.play_or_pause()}>
+    <button id="play" class="primary" on.click={replay.play_or_pause()}>
       if replay.is_playing {
         <Icon name={icons.pause}/>"Pause"
       } else if replay.is_at_end {

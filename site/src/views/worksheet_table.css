@@ -29,6 +29,7 @@ del {
   font-size: 0.7rem;
 }
 
+.forced { --best: var(--forced); box-shadow: inset 0 0 0 2px var(--forced); }
 .stand-in { background: none; color: var(--muted-foreground); }
 .zero .value { background: var(--best-tint); color: var(--best); font-weight: 700; }
 .smallest .value { outline: 3px solid var(--line); font-weight: 700; }

@@ -1,12 +1,15 @@
 // The worksheet at one step, with its zeros, pairs and lines marked.
 import ../rules/board { Board }
 import ../rules/hungarian { Step }
-import ../rules/times { Pair }
+import ../rules/times { Pair, Times }
 import ../rules/worksheet { Worksheet }
 import ../words/narration { name_at }
 import ../words/phrases { count_of_m, cut_text, value_text }
 
 pub view WorksheetTable(board: Board, before: Worksheet, step: Step) {
+  // The last step shows the original table, without the crosses that a forced pairing added.
+  live times = if step.move is :finish { board.times() } else { step.sheet.times }
+
   <table
     class="matrix"
     id="worksheet"
@@ -32,7 +35,14 @@ pub view WorksheetTable(board: Board, before: Worksheet, step: Step) {
             {name_at(board.couriers, row)}
           </th>
           for column in 0..step.sheet.side {
-            <WorksheetCell before={before} step={step} row={row} column={column}/>
+            <WorksheetCell
+              times={@times}
+              before={before}
+              step={step}
+              row={row}
+              column={column}
+              class.forced={board.forced == Pair { courier: row, order: column }}
+            />
           }
           <td class="margin">
             if step.move is :subtract_rows { <Cut amount={step.sheet.row_cuts[row]}/> }
@@ -58,11 +68,11 @@ view Cut(amount: Int) {
   if amount > 0 { <span class="cut">{cut_text(amount)}</span> }
 }
 
-view WorksheetCell(before: Worksheet, step: Step, row: Size, column: Size) {
+view WorksheetCell(times: Times, before: Worksheet, step: Step, row: Size, column: Size, ...td) {
   live value = step.sheet.value(row, column)
   live was = before.value(row, column)
-  live is_stand_in = row >= step.sheet.times.couriers or column >= step.sheet.times.orders
-  live minutes = step.sheet.times.minutes(row, column)
+  live is_stand_in = row >= times.couriers or column >= times.orders
+  live minutes = times.minutes(row, column)
   live is_crossed = not @is_stand_in and @minutes is none
   live cover = step.move.cover_shown()
 
@@ -75,6 +85,7 @@ view WorksheetCell(before: Worksheet, step: Step, row: Size, column: Size) {
     class.row-line={@cover is some(cover) and cover.lines.rows[row]}
     class.column-line={@cover is some(cover) and cover.lines.columns[column]}
     class.smallest={@cover?.smallest == Pair { courier: row, order: column }}
+    ...
   >
     if step.move is :finish {
       <span class="value">

@@ -3,11 +3,26 @@ import ../rules/board { Board }
 import ../rules/effects { effect_of }
 import ../rules/plan { Plan }
 import ../rules/reasons { Loss }
-import ../rules/times { Times }
+import ../rules/times { Pair, Times }
 import ./phrases { listed, minutes_text }
 
 pub fn score_text(times: Times, plan: Plan) -> Text {
   "{plan.served()} of {times.orders} served in {minutes_text(plan.total(times))}"
+}
+
+pub fn pair_text(board: Board, pair: Pair) -> Text {
+  "{board.couriers[pair.courier]} to {board.orders[pair.order]}"
+}
+
+// This is short enough for a table's cell.
+pub fn loss_text(loss: Loss) -> Text {
+  if loss.orders > 0 {
+    "−{loss.orders.with_noun("order", "orders")}"
+  } else if loss.minutes > 0 {
+    "+{loss.minutes} min"
+  } else {
+    "tie"
+  }
 }
 
 pub fn headline(subject: Str, loss: Loss) -> Text {

@@ -1,0 +1,62 @@
+import test_tabs { css, open_tab, wait }
+import ./helpers { enter, open_example, summary }
+
+with test_tabs
+
+test "the nearest courier is forced, and the replay ends with who waits longer" {
+  tab = open_tab("/")
+  tab.click("Total")
+  tab.click("Force it and replay")
+  expect tab.value("Step") == "1" and tab.is_focused("Pause")
+  expect tab.texts(css(".notice p"))
+    == ["Forced: Ana to Priya. That adds 12 minutes. Rosa and Sam wait longer."]
+  expect tab.texts(css("#worksheet .value"))[..7] == ["4", "✕", "✕", "✕", "✕", "✕", "22"]
+  wait(2m)
+  expect tab.texts(css("#worksheet .value"))[..7] == ["4", "25", "25", "11", "26", "9", "22"]
+  expect tab.has_text(css(".narration"), "4 + 15 + 23 + 13 + 8 = 63 minutes")
+  expect tab.texts(css("#drawing .wait"))
+    == ["4 min (−5)", "15 min", "23 min (+15)", "13 min (+2)", "8 min"]
+  expect tab.texts(css("#force .badge"))
+    == ["5 min sooner", "no change", "15 min longer", "2 min longer", "no change"]
+  expect summary(tab) == "5 of 5 served in 51 minutes"
+
+  tab.click("Release")
+  expect tab.is_visible("Step 1 of 13") and tab.is_visible("Nothing is forced")
+}
+
+test "each cell says what forcing it would cost" {
+  tab = open_tab("/")
+  open_example(tab, "Blank table")
+  for (courier, order, minutes) in [(1, 1, 4), (1, 2, 5), (2, 1, 6), (3, 1, 8)] {
+    enter(tab, "Courier {courier} to Order {order}", "{minutes}")
+  }
+
+  expect tab.texts(css("#force .cell small")) == ["−1 order", "best", "best", "+2 min"]
+  enter(tab, "Courier 3 to Order 1", "6")
+  expect tab.texts(css("#force .cell small")).sorted() == ["best", "best", "tie", "−1 order"]
+}
+
+test "only one pairing is forced at a time, and a second click releases it" {
+  tab = open_tab("/")
+  tab.click("Force Ana to Priya")
+  tab.click("Force Dev to Tom")
+  expect tab.count(css("#force .picked")) == 1
+  expect tab.texts(css("#force hgroup > *"))
+    == ["Sending Dev to Tom does just as well", "Nobody waits longer."]
+  tab.click("Force Dev to Tom")
+  expect tab.is_visible("Nothing is forced") and tab.is_disabled("Replay with it forced")
+}
+
+test "a forced pairing can be crossed out or removed in the middle of its replay" {
+  tab = open_tab("/")
+  tab.click("Force Eli to Tom")
+  tab.click("Replay with it forced")
+  wait(10s)
+  match each(0..3) {
+    0 => enter(tab, "Eli to Tom", "x")
+    1 => tab.click("Remove courier Eli")
+    else => tab.click("Remove order Tom")
+  }
+
+  expect tab.is_visible("Nothing is forced") and tab.value("Step") == "1"
+}
