@@ -1,4 +1,5 @@
 import widgets/toasts
+import widgets/tooltips
 import ./views/answer { Answer }
 import ./views/editor { Editor }
 import ./views/method { Method }
@@ -26,6 +27,7 @@ view Page() {
       <NearestFirst/>
     </Chapter>
     <toasts.ToastList/>
+    <tooltips.Tooltips/>
   </main>
 }
 

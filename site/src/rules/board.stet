@@ -1,4 +1,5 @@
 // The table as the analyst has entered it, with its names and the pairing that she has forced.
+import json { Json }
 import unicode
 import ./times { Minutes, Pair, Times, max_count, max_minutes }
 
@@ -9,6 +10,7 @@ pub table Side | noun: Str | title: Str {
 
 // Crossing a cell out keeps its minutes, so that they come back if it's restored.
 pub data Cell { minutes: Minutes? = none, is_crossed: Bool = false }
+pub Cell is Json
 
 // A blank cell can't be used, any more than a crossed-out one can.
 pub fn Cell.usable_minutes(self) -> Minutes? {
@@ -47,6 +49,8 @@ pub type Board {
       and pair.order < @orders.size
       and @cells[pair.courier][pair.order].usable_minutes() is not none
   }
+
+pub Board is Json
 
 // Returns the smallest board, whose one cell is blank.
 pub fn Board.new(courier: Str, order: Str) -> Board {

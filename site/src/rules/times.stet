@@ -1,4 +1,5 @@
 // The table of delivery times, with a row for each courier and a column for each order.
+import json { Json }
 
 // A larger table couldn't be followed by eye, which is what the page is for.
 pub const max_count = 12
@@ -8,6 +9,7 @@ pub type Count = Size where 1 <= it <= max_count
 pub type Minutes = Int where 0 <= it <= max_minutes
 
 pub data Pair { courier: Size, order: Size }
+pub Pair is Json
 
 // A cell is none if its pairing is crossed out.
 pub data Times { couriers: Count, orders: Count, rows: List<List<Minutes?>> }

@@ -1,0 +1,58 @@
+import test_tabs { css, open_tab }
+import ./views/helpers { enter, open_example, summary }
+
+with test_tabs
+
+test "the table and the forced pairing outlast a reload" {
+  tab = open_tab("/")
+  enter(tab, "Dev to Tom", "7")
+  tab.click("Force Ana to Priya")
+  tab.reload()
+  expect tab.texts(css("#force dd"))
+    == ["5 of 5 served in 50 minutes", "5 of 5 served in 62 minutes"]
+}
+
+test "Undo brings back a table that an example replaced, and skips a refused entry" {
+  tab = open_tab("/")
+  enter(tab, "Dev to Tom", "7")
+  enter(tab, "Dev to Tom", "soon")
+  open_example(tab, "Blank table")
+  tab.click("Undo")
+  expect tab.value("Dev to Tom") == "7"
+  tab.click("Undo")
+  expect tab.value("Dev to Tom") == "8" and tab.is_disabled("Undo")
+  tab.click("Redo")
+  expect summary(tab) == "5 of 5 served in 50 minutes"
+}
+
+test "two tabs share the table, and neither can undo the other's work" {
+  (first, second) = (open_tab("/"), open_tab("/"))
+  second.type("Ben to Priya", "7")
+  enter(first, "Dev to Tom", "7")
+  second.press("enter")
+  expect [summary(first), summary(second)].all(text => text == "5 of 5 served in 48 minutes")
+  expect first.is_disabled("Undo")
+}
+
+test "a saved table that breaks the rules is set aside" {
+  tab = open_tab("/")
+  tab.store(
+    :local,
+    "board",
+    each(
+      `{"couriers":["A"],"orders":["B"],"cells":[[]]}`,
+      `{"couriers":["A"],"orders":["B"],"cells":[[{"minutes":-1}]]}`,
+      `{"couriers":["A"],"orders":["B"],"cells":[[{}]],"forced":{"courier":0,"order":0}}`,
+    ),
+  )
+  tab.reload()
+  expect summary(tab) == "5 of 5 served in 51 minutes"
+}
+
+test "the page still works if nothing can be saved" {
+  tab = open_tab("/")
+  tab.set_storage_full(true)
+  enter(tab, "Dev to Tom", "7")
+  enter(tab, "Ben to Priya", "7")
+  expect summary(tab) == "5 of 5 served in 48 minutes"
+}
