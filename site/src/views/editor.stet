@@ -5,12 +5,22 @@ import ../desk
 import ../rules/board { Side }
 import ../rules/examples { Example }
 import ../words/comparison { score_text }
+import ./paste_dialog { PasteDialog }
 import ./times_table { TimesTable, focus_name }
 
 pub view Editor() {
   var is_crossing = false
+  var pasted: Text? = none
   live blanks = desk.board.cells.sum(row => row.count(cell => cell.is_blank()))
 
+  // Several cells won't fit in one field, so they go to the dialog instead.
+  fn catch_table(paste: TextEvent) {
+    if not paste.text.trim().bytes.any(byte => byte is '\t' | '\n') { return }
+    paste.prevent_default()
+    @pasted = paste.text
+  }
+
+  if @pasted is some(pasted) { <PasteDialog pasted={pasted} on.close={@pasted = none}/> }
   <div class="panel">
     <div class="row">
       <div class="segmented" role="group" aria-label="What a click on a cell does">
@@ -39,10 +49,14 @@ pub view Editor() {
       >
         <Icon name={icons.redo_2}/>
       </button>
-      <span class="end"></span>
+      <button class="ghost end" on.click={@pasted = ""}>
+        <Icon name={icons.clipboard_paste}/>"Paste"
+      </button>
       <ExampleMenu/>
     </div>
-    <div class="scroller"><TimesTable is_crossing={@is_crossing}/></div>
+    <div class="scroller" on.paste={catch_table(event)}>
+      <TimesTable is_crossing={@is_crossing}/>
+    </div>
     if @blanks > 0 {
       <p class="muted">
         "{@blanks.with_noun("cell is", "cells are")} blank. A blank counts as crossed out until it has a time."

@@ -1,0 +1,1 @@
+textarea { min-height: 9rem; font-family: ui-monospace, monospace; }

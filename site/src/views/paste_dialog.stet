@@ -1,0 +1,51 @@
+// The dialog that takes a whole table from a spreadsheet.
+import widgets/dialog
+import ../desk
+import ../rules/board { Board }
+import ../rules/spreadsheet { read_board }
+import ../words/phrases { listed }
+
+type Reading = board(Board) | problem(Text)
+
+fn reading_of(text: Str) -> Reading {
+  board = read_board(text) catch refusal { return :problem(refusal.message) }
+  :board(board)
+}
+
+pub view PasteDialog(pasted: Text, on.close) {
+  var text = pasted
+  live reading = reading_of(@text)
+
+  fn replace_table() {
+    :board(board) = @reading else return
+    desk.open(board)
+    on.close()
+  }
+
+  <dialog.AlertDialog aria-label="Table to paste" on.close={on.close()}>
+    <form on.submit={replace_table()}>
+      <h3>"Paste from a spreadsheet"</h3>
+      <p class="muted">
+        "Put the orders along the top and the couriers down the side, with an x for a pairing "
+        "that's impossible. CSV works too."
+      </p>
+      <textarea
+        aria-label="Cells"
+        autofocus
+        wrap="off"
+        placeholder="Courier, Priya, Sam\nAna, 4, 11\nBen, 9, x"
+        value={edit @text}
+      ></textarea>
+      <p id="reading" role="status">
+        match @reading {
+          :board(board) => "Couriers: {listed(board.couriers)}. Orders: {listed(board.orders)}."
+          :problem(message) => <span class.danger={not @text.is_blank()}>{message}</span>
+        }
+      </p>
+      <footer>
+        <button type="button" on.click={on.close()}>"Cancel"</button>
+        <button class="primary" disabled={@reading is :problem(_)}>"Replace the table"</button>
+      </footer>
+    </form>
+  </dialog.AlertDialog>
+}
