@@ -1,5 +1,6 @@
 import widgets/toasts
 import widgets/tooltips
+import ./keys
 import ./views/answer { Answer }
 import ./views/editor { Editor }
 import ./views/method { Method }
@@ -7,7 +8,7 @@ import ./views/nearest_first { NearestFirst }
 import ./views/what_if { WhatIf }
 
 view Page() {
-  <main>
+  <main on.keydown={keys.press(event)}>
     <header class="masthead">
       <p class="eyebrow">"Pairing couriers with orders"</p>
       <h1>"Why didn't the nearest courier come?"</h1>

@@ -3,7 +3,13 @@ import ../replay { Phase, Speed, phase_of }
 
 pub view Controls() {
   <div class="row">
-    <button id="play" class="primary" on.click={replay.play_or_pause()}>
+    <button
+      id="play"
+      class="primary"
+      data-tip="Play or pause"
+      data-tip-keys="P"
+      on.click={replay.play_or_pause()}
+    >
       if replay.is_playing {
         <Icon name={icons.pause}/>"Pause"
       } else if replay.is_at_end {
@@ -12,10 +18,20 @@ pub view Controls() {
         <Icon name={icons.play}/>"Play"
       }
     </button>
-    <button disabled={replay.position == 0} on.click={replay.go_to(replay.position - 1)}>
+    <button
+      data-tip="Previous step"
+      data-tip-keys="B"
+      disabled={replay.position == 0}
+      on.click={replay.go_to(replay.position - 1)}
+    >
       <Icon name={icons.chevron_left}/>"Back"
     </button>
-    <button disabled={replay.is_at_end} on.click={replay.go_to(replay.position + 1)}>
+    <button
+      data-tip="Next step"
+      data-tip-keys="N"
+      disabled={replay.is_at_end}
+      on.click={replay.go_to(replay.position + 1)}
+    >
       "Next"<Icon name={icons.chevron_right}/>
     </button>
     <select aria-label="Speed" value={replay.speed} on.change={replay.set_speed(value)}>

@@ -1,0 +1,27 @@
+import test_tabs { css, open_tab }
+import ./views/helpers { summary }
+
+with test_tabs
+
+test "keys step through the method, except while typing" {
+  tab = open_tab("/")
+  for key in ["b", "n", "n", "b", "p"] { tab.press(key) }
+  expect tab.is_visible("Step 2 of 13") and tab.is_visible("Pause")
+  tab.press_in("Name of courier 1", "n")
+  expect tab.is_visible("Step 2 of 13")
+}
+
+test "keys undo and redo" {
+  tab = open_tab("/")
+  tab.click("Remove order Quinn")
+  tab.press("ctrl+z")
+  expect summary(tab) == "5 of 5 served in 51 minutes"
+  tab.press("ctrl+shift+z")
+  expect summary(tab) == "4 of 4 served in 33 minutes"
+}
+
+test "clicking and typing at random breaks nothing" {
+  set_time_limit(120s)
+  tab = open_tab("/")
+  simulate(only: [], () => tab.run_random_steps(40))
+}
