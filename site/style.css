@@ -80,18 +80,20 @@ h1, h2, h3, p { margin: 0; }
 }
 
 .two-panels { display: grid; grid-template-columns: minmax(0, 8fr) minmax(0, 7fr); gap: 1rem; }
+.many-orders .two-panels { grid-template-columns: minmax(0, 1fr); }
 
 @media (width < 56rem) {
   .two-panels { grid-template-columns: minmax(0, 1fr); }
 }
 
-.scroller { overflow-x: auto; }
+.scroller { overflow-x: auto; scroll-padding-inline-start: 6.5rem; }
+[role="tablist"] { flex-wrap: wrap; row-gap: 0; }
 
 /* Every table of couriers by orders has this look. */
 .matrix {
   display: table;
   width: 100%;
-  min-width: calc(var(--columns) * 2.9rem + 4rem);
+  min-width: calc(var(--columns) * 2.9rem + 6rem);
   table-layout: fixed;
   border: 0;
   border-collapse: separate;
@@ -115,7 +117,27 @@ h1, h2, h3, p { margin: 0; }
 }
 
 .matrix th.muted { color: var(--muted-foreground); font-style: italic; font-weight: 400; }
-.matrix tbody th { padding-inline-end: 0.6rem; text-align: end; }
+
+.matrix thead th > span {
+  display: block;
+  max-height: 2.2em;
+  padding-inline: 2px;
+  overflow: hidden;
+  line-height: 1.1;
+  overflow-wrap: normal;
+  text-overflow: ellipsis;
+  white-space: normal;
+}
+
+/* The couriers' names stay in view while a wide table scrolls. */
+.matrix tbody th {
+  position: sticky;
+  left: 0;
+  z-index: 2;
+  padding-inline-end: 0.6rem;
+  background: var(--card);
+  text-align: end;
+}
 
 :where(.matrix) td.cell { border: 1.5px solid var(--card); }
 .cell { position: relative; border-radius: 0.5rem; background-color: var(--cell); font-size: 1.05rem; }

@@ -1,5 +1,6 @@
 import widgets/toasts
 import widgets/tooltips
+import ./desk
 import ./keys
 import ./views/answer { Answer }
 import ./views/editor { Editor }
@@ -7,8 +8,14 @@ import ./views/method { Method }
 import ./views/nearest_first { NearestFirst }
 import ./views/what_if { WhatIf }
 
+// With more orders than this, a table needs the page's whole width.
+const max_orders_beside_panel = 7
+
 view Page() {
-  <main on.keydown={keys.press(event)}>
+  <main
+    class.many-orders={desk.times.orders > max_orders_beside_panel}
+    on.keydown={keys.press(event)}
+  >
     <header class="masthead">
       <p class="eyebrow">"Pairing couriers with orders"</p>
       <h1>"Why didn't the nearest courier come?"</h1>

@@ -1,5 +1,6 @@
 import test_tabs { css, open_tab }
-import ./views/helpers { summary }
+import ./rules/examples { Example }
+import ./views/helpers { open_example, summary }
 
 with test_tabs
 
@@ -24,4 +25,16 @@ test "clicking and typing at random breaks nothing" {
   set_time_limit(120s)
   tab = open_tab("/")
   simulate(only: [], () => tab.run_random_steps(40))
+}
+
+test "every example fits a phone" {
+  set_time_limit(120s)
+  tab = open_tab("/")
+  tab.resize(390, 800)
+  for example in Example.all {
+    open_example(tab, example.title)
+    expect not tab.overflows_horizontally(css("html"))
+    expect not tab.overflows_horizontally(css("#method .scroller"))
+    expect not tab.overflows_horizontally(css("#nearest .waits"))
+  }
 }

@@ -8,7 +8,9 @@ pub view Matrix(label: Str, cell: view(Pair, Minutes)) {
       <thead>
         <tr>
           <td></td>
-          for order, name in desk.board.orders key order { <th scope="col">{name}</th> }
+          for order, name in desk.board.orders key order {
+            <th scope="col"><span>{name}</span></th>
+          }
         </tr>
       </thead>
       <tbody>

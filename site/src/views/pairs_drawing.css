@@ -1,4 +1,4 @@
-#drawing { display: grid; grid-template-columns: 6.75rem minmax(0, 1fr) 8rem; }
+#drawing { display: grid; grid-template-columns: 7.25rem minmax(0, 1fr) 8rem; }
 
 .side > small { display: grid; align-items: center; height: var(--head-height); color: var(--muted-foreground); }
 .couriers { text-align: end; }

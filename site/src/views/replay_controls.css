@@ -1,6 +1,6 @@
 #play { min-width: 6rem; }
 .counter { min-width: 7em; text-align: end; font-variant-numeric: tabular-nums; }
-input { flex: 1 1 10rem; width: auto; }
+input { flex: 1 1 6rem; width: auto; min-width: 0; }
 select { width: auto; }
 
 .phases { display: flex; flex-wrap: wrap; gap: 0.4rem 4px; }

@@ -1,3 +1,11 @@
+.corner {
+  padding-inline-end: 0.6rem;
+  color: var(--muted-foreground);
+  font-size: 0.7rem;
+  line-height: 1.2;
+  text-align: end;
+}
+
 .margin { width: 2.1rem; }
 .remove { color: var(--muted-foreground); opacity: 0.6; }
 .remove:is(:hover, :focus-visible) { opacity: 1; }

@@ -11,11 +11,11 @@ pub view TimesTable(is_crossing: Bool) {
     class="matrix"
     id="times"
     aria-label="Delivery times"
-    style.--columns="{desk.board.orders.size + 1}"
+    style.--columns="{desk.board.orders.size}"
   >
     <thead>
       <tr>
-        <td></td>
+        <td class="corner">"Order →"<br/>"Courier ↓"</td>
         for order, name in desk.board.orders key order {
           <th scope="col"><NameField side={:orders} index={order} name={name}/></th>
         }

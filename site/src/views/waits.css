@@ -6,14 +6,14 @@ dl > div { display: block; padding-inline-start: 0.65rem; border-inline-start: 4
 dt { color: var(--plan); font-weight: 700; }
 dd { margin: 0; }
 
-.waits { --row-background: var(--card); container-type: inline-size; }
-.waits :global(:is(th, td)) { padding: 0.35rem 0.4rem; }
+.waits { --row-background: var(--card); container-type: inline-size; overflow-wrap: normal; }
+.waits :global(:is(th, td)) { padding: 0.35rem 0.4rem; min-width: 0; }
 
 .delivery { display: flex; align-items: center; gap: 0.4rem; font-size: 0.8rem; line-height: 1.35; }
 
 .bar {
   flex: none;
-  width: calc(var(--percent) / 100 * max(2.25rem, 100cqi - 22rem) + 2px);
+  width: calc(var(--percent) / 100 * max(2.25rem, 75cqi - 16rem) + 2px);
   height: 0.6rem;
   border-radius: 0 3px 3px 0;
   background: var(--plan);

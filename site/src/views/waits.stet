@@ -24,8 +24,8 @@ pub view Waits(rival: Plan, title: Str) {
   live longest =
     @rows.flat_map(row => [row.best.wait, row.rival.wait]).filter_map(it => it).max() else 0
   live columns = [
-    data_table.column("customer", "Customer"),
-    data_table.column("waits", "Courier and wait", has_data: false),
+    data_table.column("customer", "Customer", cell_class: "wrap"),
+    data_table.column("waits", "Courier and wait", cell_class: "wrap", has_data: false),
     data_table.column("harm", "Change"),
   ]
   live table = data_table.table(@rows, row => "{row.order}", @columns)

@@ -1,4 +1,4 @@
-.margin { width: 3.4rem; }
+.margin { width: clamp(2rem, 6vw, 3.4rem); }
 tfoot td { height: 2rem; }
 
 .cut {
@@ -20,7 +20,7 @@ tfoot td { height: 2rem; }
   animation: fade-in 0.5s;
 }
 
-.value.long { font-size: 0.8rem; }
+.value.long { padding-inline: 0.25rem; color: var(--foreground); font-size: 0.8rem; }
 
 del {
   position: absolute;

@@ -14,7 +14,7 @@ pub view WorksheetTable(board: Board, before: Worksheet, step: Step) {
     class="matrix"
     id="worksheet"
     aria-label="Worksheet"
-    style.--columns="{step.sheet.side + 1}"
+    style.--columns="{step.sheet.side}"
     class.finished={step.move is :finish}
   >
     <thead>
@@ -22,7 +22,7 @@ pub view WorksheetTable(board: Board, before: Worksheet, step: Step) {
         <td></td>
         for column in 0..step.sheet.side {
           <th scope="col" class.muted={column >= board.orders.size}>
-            {name_at(board.orders, column)}
+            <span>{name_at(board.orders, column)}</span>
           </th>
         }
         <td class="margin"></td>
