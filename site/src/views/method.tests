@@ -1,4 +1,5 @@
 import test_tabs { BrowserTab, css, open_tab }
+import ./helpers { open_example }
 
 with test_tabs
 
@@ -68,4 +69,27 @@ test "the drawing follows the pairs as they change" {
   step_on(tab, 7)
   expect joined(tab, "pair") == ["Ana-Sam", "Ben-Priya", "Cleo-Rosa", "Dev-Tom", "Eli-Quinn"]
   expect tab.texts(css("#drawing .wait")) == ["9 min", "15 min", "8 min", "11 min", "8 min"]
+}
+
+test "when the crosses cost an order, M is shown, and its pair is dropped at the end" {
+  tab = open_tab("/")
+  open_example(tab, "Only one van")
+  step_on(tab, 8)
+  expect values(tab) == ["0 0 0 7", "M−28 M−22 0 0", "M−32 M−26 3 0", "M−38 M−32 0 3"]
+  expect tab.has_text(css(".narration"), "the crosses are going to cost an order")
+  step_on(tab, 2)
+  expect joined(tab, "placeholder") == ["Pax-Wedding"]
+  expect tab.has_text(css(".narration"), "only holds a place")
+  step_on(tab, 1)
+  expect joined(tab, "pair") == ["Max (van)-Office", "Noor-Tess", "Otto-Zoe"]
+  expect tab.texts(css("#drawing .wait")) == ["not served", "18 min", "9 min", "12 min"]
+}
+
+test "stand-ins fill out a short side, and are gone from the answer" {
+  tab = open_tab("/")
+  open_example(tab, "Short-staffed")
+  expect tab.texts(css(".couriers .name")) == ["Jo", "Kai", "Lea", "Stand-in 1", "Stand-in 2"]
+  tab.click("Total")
+  expect tab.texts(css(".couriers .name")) == ["Jo", "Kai", "Lea"]
+  expect joined(tab, "pair") == ["Jo-Raj", "Kai-Pia", "Lea-Omar"]
 }

@@ -2,7 +2,7 @@
 import ../rules/board { Board }
 import ../rules/hungarian { Cover, Step }
 import ../rules/worksheet { Worksheet }
-import ./phrases { listed, minutes_text, value_text }
+import ./phrases { count_of_m, listed, minutes_text, value_text }
 
 pub data Narration { title: Text, detail: Text }
 
@@ -106,9 +106,15 @@ fn chain_of_moves(before: Worksheet, after: Worksheet) -> List<(Size, Size)> {
 
 fn covering(sheet: Worksheet, cover: Cover) -> Narration {
   count = sheet.pairs.served()
+  warning = if count_of_m(cover.amount) == 0 {
+    ""
+  } else {
+    " M is the price of a crossed-out cell, so the crosses are going to cost an order."
+  }
+
   Narration {
     title: "Cover the zeros with {count.with_noun("line", "lines")}",
-    detail: "Every zero is under a line, and a line can hold only one pair, so these zeros can't give {sheet.side} pairs. The smallest number left uncovered is {value_text(cover.amount)}.",
+    detail: "Every zero is under a line, and a line can hold only one pair, so these zeros can't give {sheet.side} pairs. The smallest number left uncovered is {value_text(cover.amount)}.{warning}",
   }
 }
 
