@@ -15,7 +15,9 @@ pub spec fn is_best_with(times: Times, pair: Pair, plan: Plan) -> Bool {
 // be shown waiting longer for a reason that has nothing to do with the forced pair.
 pub fn solve_forced(times: Times, pair: Pair, usual: Plan) -> Solution {
   require times.allows(pair.courier, pair.order)
-  claim is_best_with(times, pair, result.plan)
+  claim is_best_with(times, pair, result.plan) and result.ends_on_plan()
+  claim terminates
+  claim never panics
 
   var sheet = Worksheet(without_rivals(times, pair)), steps = List<Step>()
   work_through(edit sheet, edit steps)
@@ -26,7 +28,7 @@ pub fn solve_forced(times: Times, pair: Pair, usual: Plan) -> Solution {
 }
 
 // Whether a cell shares the pair's courier or its order, but not both.
-pub fn is_rival(pair: Pair, courier: Size, order: Size) -> Bool {
+fn is_rival(pair: Pair, courier: Size, order: Size) -> Bool {
   (courier == pair.courier) != (order == pair.order)
 }
 

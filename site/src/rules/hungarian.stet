@@ -30,8 +30,13 @@ pub data Step { move: Move, sheet: Worksheet }
 
 pub data Solution { plan: Plan, steps: List<Step> }
 
+// The steps lead to the plan that's given as the answer.
+pub spec fn Solution.ends_on_plan(self) -> Bool {
+  @steps.last() is some(last) and last.move is :finish and last.sheet.has_real_pairs(@plan)
+}
+
 pub fn solve(times: Times) -> Solution {
-  claim is_best(times, result.plan)
+  claim is_best(times, result.plan) and result.ends_on_plan()
   claim terminates
   claim never panics
 
@@ -56,7 +61,7 @@ pub fn work_through(edit sheet: Worksheet, edit steps: List<Step>) {
 
 pub fn read_off(sheet: Worksheet, take steps: List<Step>) -> Solution {
   proved require sheet.is_finished()
-  claim is_best(sheet.times, result.plan)
+  claim is_best(sheet.times, result.plan) and result.ends_on_plan()
 
   steps.push(Step { move: :finish, sheet })
   plan = sheet.real_pairs()

@@ -22,8 +22,11 @@ pub fn nearest_first(times: Times) -> Plan {
 // Anyone who could have served this order sooner was taken by an earlier one.
 spec fn had_first_pick(times: Times, plan: Plan, order: Size) -> Bool {
   every courier in 0..times.couriers {
-    if is_sooner(times.minutes(courier, order), plan.wait(times, order)) {
-      any earlier in 0..order { plan.couriers[earlier] == courier }
+    if times.rows[courier][order] is some(minutes) {
+      (plan.couriers[order] is some(sent)
+          and times.rows[sent][order] is some(wait)
+          and wait <= minutes)
+        or any earlier in 0..order { plan.couriers[earlier] == courier }
     }
   }
 }
@@ -60,7 +63,7 @@ fn nearest_free(times: Times, plan: Plan, order: Size) -> Size? {
 }
 
 // Any wait is sooner than never being served.
-pub fn is_sooner(wait: Minutes?, other: Minutes?) -> Bool {
+fn is_sooner(wait: Minutes?, other: Minutes?) -> Bool {
   minutes = wait else return false
   minutes < (other else return true)
 }

@@ -59,8 +59,10 @@ pub fn Plan.total(self, times: Times) -> Int {
 pub spec fn total_minutes(times: Times, couriers: [Size?]) -> Int {
   if couriers.is_empty() { return 0 }
   last = couriers.size - 1
-  minutes = if couriers[last] is some(courier) { times.minutes(courier, last) else 0 } else { 0 }
-  total_minutes(times, couriers[..last]) + minutes
+  earlier = total_minutes(times, couriers[..last])
+  courier = couriers[last] else return earlier
+  if courier >= times.couriers or last >= times.orders { return earlier }
+  earlier + (times.rows[courier][last] else 0)
 }
 
 // The plan is for this table's orders and couriers, and uses no crossed-out pairing.
