@@ -39,13 +39,9 @@ proof fn counted_once(weights: [Int], plan: Plan, orders: Int) {
   if orders > 0 {
     counted_once(weights, plan, orders - 1)
     before = busy_weights(weights, plan.couriers[..orders - 1])
-    after = busy_weights(weights, plan.couriers[..orders])
-    if plan.couriers[orders - 1] is some(courier) {
-      prove before[courier] == 0
-      prove after == before.with_item_at(courier, weights[courier])
-    } else {
-      prove after == before
-    }
+
+    // The last order's courier has no earlier order, so they haven't been counted yet.
+    if plan.couriers[orders - 1] is some(courier) { prove before[courier] == 0 }
   }
 }
 

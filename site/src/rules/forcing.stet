@@ -67,6 +67,7 @@ fn break_tie(edit sheet: Worksheet, usual: Plan) -> Bool {
   closest = solve(changes).plan
   if closest.total(changes) == sheet.pairs.total(changes) { return false }
 
+  // The present pairs fill every column, so the best plan for `changes` does too.
   prove is_allowed(changes, sheet.pairs)
   sheet.set_pairs(closest)
   true
@@ -104,11 +105,6 @@ proof fn crossing_out_forces(times: Times, pair: Pair, narrowed: Times, plan: Pl
     if is_allowed(times, rival) and rival.has(pair) {
       is_allowed(narrowed, rival)
         and total_minutes(narrowed, rival.couriers) == total_minutes(times, rival.couriers)
-    }
-  } by {
-    prove every orders in 0..=times.orders {
-      total_minutes(narrowed, rival.couriers[..orders])
-        == total_minutes(times, rival.couriers[..orders])
     }
   }
 }

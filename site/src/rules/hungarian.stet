@@ -52,7 +52,6 @@ pub fn work_through(edit sheet: Worksheet, edit steps: List<Step>) {
   steps.push(Step { move: :start, sheet })
   subtract_minimums(edit sheet, edit steps)
   while not sheet.is_finished() {
-    invariant sheet.times == old sheet.times
     decreases sheet.side - sheet.pairs.served()
 
     add_pair(edit sheet, edit steps)

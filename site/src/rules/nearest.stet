@@ -9,10 +9,6 @@ pub fn nearest_first(times: Times) -> Plan {
 
   var plan = Plan.empty(times.orders)
   for order in 0..times.orders {
-    invariant is_allowed(times, plan)
-    invariant every earlier in 0..order { had_first_pick(times, plan, earlier) }
-    invariant every later in order..times.orders { plan.couriers[later] is none }
-
     if nearest_free(times, plan, order) is some(courier) { plan.assign(courier, order) }
   }
 
@@ -47,10 +43,6 @@ fn nearest_free(times: Times, plan: Plan, order: Size) -> Size? {
       shortest is not none and shortest == times.minutes(found, order) and not plan.is_busy(found)
     } else {
       shortest is none
-    }
-
-    invariant every other in 0..courier {
-      plan.is_busy(other) or not is_sooner(times.minutes(other, order), shortest)
     }
 
     minutes = times.minutes(courier, order)

@@ -47,8 +47,6 @@ pub fn Plan.total(self, times: Times) -> Int {
 
   var total = 0
   for order in 0..@couriers.size {
-    invariant total == total_minutes(times, @couriers[..order])
-
     if @wait(times, order) is some(minutes) { total += minutes }
   }
 

@@ -56,6 +56,7 @@ pub fn Search.smallest_missed(self, sheet: Worksheet) -> Pair {
     }
   }
 
+  // Some column is free, so some row is too.
   proof full_when_all_busy(sheet.pairs)
   missed = sheet.cells().filter(cell => @lines.miss(cell.courier, cell.order))
   prove every courier in 0..sheet.side {

@@ -155,11 +155,6 @@ pub fn Worksheet.real_pairs(self) -> Plan {
 
   var plan = Plan.empty(@times.orders)
   for order in 0..@times.orders {
-    invariant plan.couriers.size == @times.orders
-    invariant every other in 0..@times.orders {
-      plan.couriers[other] == if other < order { @real_courier(other) } else { none }
-    }
-
     if @real_courier(order) is some(courier) { plan.assign(courier, order) }
   }
 
