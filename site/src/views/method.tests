@@ -29,6 +29,8 @@ test "the worksheet shows what working by hand gives" {
   expect tab.texts(css(".smallest .value")) == ["2"]
   step_on(tab, 1)
   expect values(tab) == ["2 16 19 0 22", "0 6 10 ✕ 9", "17 0 0 0 0", "0 ✕ 16 6 0", "0 2 ✕ 8 4"]
+  expect tab.texts(css(".zero .value")) == List.filled(9, "0")
+  expect tab.texts(css(".crossed .value")) == ["✕", "✕", "✕"]
   expect tab.texts(css(".column-line del")) == ["0", "15"]
 }
 
@@ -65,6 +67,7 @@ test "the drawing follows the pairs as they change" {
   expect tab.attribute(css("#drawing"), "aria-label") == "Ana with Priya and Cleo with Quinn"
   step_on(tab, 1)
   expect joined(tab, "pair") == ["Ana-Sam", "Ben-Priya", "Cleo-Quinn"]
+  expect tab.texts(css(".paired .name")) == ["Ana", "Ben", "Cleo", "Priya", "Quinn", "Sam"]
   expect joined(tab, "dropped") == ["Ana-Priya"]
   step_on(tab, 7)
   expect joined(tab, "pair") == ["Ana-Sam", "Ben-Priya", "Cleo-Rosa", "Dev-Tom", "Eli-Quinn"]

@@ -48,7 +48,7 @@ view Choice(pair: Pair, minutes: Minutes) {
       aria-pressed={@is_forced}
       on.click={desk.force(if @is_forced { none } else { pair })}
     >
-      "{minutes}"
+      "{minutes} "
       <small id="loss-{pair.courier}-{pair.order}">
         if @is_usual {
           "best"

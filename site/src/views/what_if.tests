@@ -12,6 +12,7 @@ test "the nearest courier is forced, and the replay ends with who waits longer" 
     == ["Forced: Ana to Priya. That adds 12 minutes. Rosa and Sam wait longer."]
   expect tab.texts(css("#worksheet .value"))[..7] == ["4", "✕", "✕", "✕", "✕", "✕", "22"]
   wait(2m)
+  expect tab.attribute(css("path.forced"), "d") == "M0 50 C45 50 55 50 100 50"
   expect tab.texts(css("#worksheet .value"))[..7] == ["4", "25", "25", "11", "26", "9", "22"]
   expect tab.has_text(css(".narration"), "4 + 15 + 23 + 13 + 8 = 63 minutes")
   expect tab.texts(css("#drawing .wait"))
@@ -32,6 +33,7 @@ test "each cell says what forcing it would cost" {
   }
 
   expect tab.texts(css("#force .cell small")) == ["−1 order", "best", "best", "+2 min"]
+  expect tab.texts(css("#force .usual")) == ["5 best", "6 best"]
   enter(tab, "Courier 3 to Order 1", "6")
   expect tab.texts(css("#force .cell small")).sorted() == ["best", "best", "tie", "−1 order"]
 }
@@ -59,4 +61,16 @@ test "a forced pairing can be crossed out or removed in the middle of its replay
   }
 
   expect tab.is_visible("Nothing is forced") and tab.value("Step") == "1"
+}
+
+test "a tie elsewhere in the table isn't blamed on the forced pairing" {
+  tab = open_tab("/")
+  tab.paste("Ana to Priya", "23,x,15,x\nx,x,12,x\n17,x,x,1\nx,x,x,1")
+  tab.click("Replace the table")
+  tab.click("Force Courier 1 to Order 1")
+  expect tab.texts(css("#force tr:last-child .delivery"))
+    == ["Courier 4, 1 min", "Courier 4, 1 min"]
+  tab.click("Total")
+  tab.click("Back")
+  expect tab.is_visible("Break a tie")
 }
