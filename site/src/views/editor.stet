@@ -49,10 +49,12 @@ pub view Editor() {
       >
         <Icon name={icons.redo_2}/>
       </button>
-      <button class="ghost end" on.click={@pasted = ""}>
-        <Icon name={icons.clipboard_paste}/>"Paste"
-      </button>
-      <ExampleMenu/>
+      <div class="row end">
+        <button class="ghost" on.click={@pasted = ""}>
+          <Icon name={icons.clipboard_paste}/>"Paste"
+        </button>
+        <ExampleMenu/>
+      </div>
     </div>
     <div class="scroller" on.paste={catch_table(event)}>
       <TimesTable is_crossing={@is_crossing}/>
