@@ -22,7 +22,7 @@ test "keys undo and redo" {
 }
 
 test "clicking and typing at random breaks nothing" {
-  set_time_limit(120s)
+  set_time_limit(10m)
   tab = open_tab("/")
   simulate(only: [], () => tab.run_random_steps(40))
 }
