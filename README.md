@@ -48,14 +48,16 @@ These are proved for every table that the page accepts.
 | The method always finishes without a panic, and its last step holds the plan that it gives. | `solve`, `solve_forced` |
 | At every step, no cell is negative and every pair is on a zero. | `Worksheet` |
 | Nearest-first only passes over a nearer courier if an earlier order took them. | `nearest_first` |
-| A customer is counted as passed over just when someone nearer could have come, and the alternative that's tried is the best plan that sends a nearest courier. | `reason_for` |
+| A customer is counted as passed over just when someone nearer could have come. The alternative that's tried sends a nearest courier, and is the best plan that sends that one. | `reason_for` |
 
 The rest is only tested:
 
 - All that the page draws and says, and that it passes the right table to the rules. Page tests read
   back the cells, lines, drawings, bars, totals and sentences, and compare them with worked answers.
 - That the covering lines cover every zero, with one line for each pair.
-- How ties are broken, including that a forced plan changes as few customers' couriers as it can.
+- How ties are broken: a forced plan changes as few customers' couriers as it can, and of two nearest
+  couriers, the one who's easier to spare is tried.
+- The differences between two plans, such as "adds 12 minutes" and who waits longer.
 - Reading what's typed or pasted, editing, saving, Undo and playback.
 
 The method is also tested against trying every plan, on random tables of up to 6 by 6.
