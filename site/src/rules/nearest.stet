@@ -6,6 +6,7 @@ import ./times { Minutes, Times }
 pub fn nearest_first(times: Times) -> Plan {
   claim is_allowed(times, result)
   claim every order in 0..times.orders { had_first_pick(times, result, order) }
+  claim never panics
 
   var plan = Plan.empty(times.orders)
   for order in 0..times.orders {
@@ -15,13 +16,14 @@ pub fn nearest_first(times: Times) -> Plan {
   plan
 }
 
-// Anyone who could have served this order sooner was taken by an earlier one.
+// Anyone who's nearer than the courier who was sent, or as near and listed before them, was taken
+// by an earlier order. That leaves just one choice for each order.
 spec fn had_first_pick(times: Times, plan: Plan, order: Size) -> Bool {
   every courier in 0..times.couriers {
     if times.rows[courier][order] is some(minutes) {
       (plan.couriers[order] is some(sent)
           and times.rows[sent][order] is some(wait)
-          and wait <= minutes)
+          and (wait < minutes or (wait == minutes and sent <= courier)))
         or any earlier in 0..order { plan.couriers[earlier] == courier }
     }
   }
@@ -31,10 +33,11 @@ spec fn had_first_pick(times: Times, plan: Plan, order: Size) -> Bool {
 fn nearest_free(times: Times, plan: Plan, order: Size) -> Size? {
   claim if result is some(found) { times.allows(found, order) and not plan.is_busy(found) }
   claim every other in 0..times.couriers {
-    plan.is_busy(other)
-      or not times.allows(other, order)
-      or (result is some(found)
-        and not is_sooner(times.minutes(other, order), times.minutes(found, order)))
+    if not plan.is_busy(other) and times.minutes(other, order) is some(minutes) {
+      result is some(found)
+        and times.minutes(found, order) is some(wait)
+        and (wait < minutes or (wait == minutes and found <= other))
+    }
   }
 
   var nearest: Size? = none, shortest: Minutes? = none

@@ -16,6 +16,7 @@ test "an order is stranded if its only courier has gone" {
 
 test "a tie goes to the courier who's listed first" {
   expect nearest_first(times_of("9 / 3 / 3")).couriers == [1]
+  expect nearest_first(times_of("1 3 / 9 4 / 9 3 / 9 3")).couriers == [0, 2]
 }
 
 test "nobody is sent if everything is crossed out" {
