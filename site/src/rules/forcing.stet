@@ -6,7 +6,11 @@ import ./worksheet { Worksheet }
 
 // The plan has the pair, and no plan that also has it is better.
 pub spec fn is_best_with(times: Times, pair: Pair, plan: Plan) -> Bool {
-  is_allowed(times, plan) and plan.has(pair) and every rival: Plan {
+  is_allowed(times, plan) and plan.has(pair) and is_unbeaten_with(times, pair, plan)
+}
+
+pub spec fn is_unbeaten_with(times: Times, pair: Pair, plan: Plan) -> Bool {
+  every rival: Plan {
     if is_allowed(times, rival) and rival.has(pair) { is_as_good(times, plan, rival) }
   }
 }
@@ -82,7 +86,7 @@ fn change_at(sheet: Worksheet, usual: Plan, row: Size, column: Size) -> Minutes?
   if courier == usual.couriers[column] { 0 } else { 1 }
 }
 
-spec fn with_pair(plan: Plan, pair: Pair) -> Plan {
+pub spec fn with_pair(plan: Plan, pair: Pair) -> Plan {
   require pair.order < plan.couriers.size and not plan.is_busy(pair.courier)
 
   var fuller = plan

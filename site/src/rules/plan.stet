@@ -37,10 +37,18 @@ pub fn Plan.assign(edit self, courier: Size, order: Size) {
 
 // How long an order's customer waits, or none if they aren't served.
 pub fn Plan.wait(self, times: Times, order: Size) -> Minutes? {
+  claim if is_allowed(times, self) {
+    result == if @couriers[order] is some(courier) { times.rows[courier][order] } else { none }
+  }
+
   times.minutes(try @couriers[order], order)
 }
 
-pub fn Plan.served(self) -> Size { @couriers.count(courier => courier is not none) }
+pub fn Plan.served(self) -> Size {
+  claim result == @couriers.size - @couriers.count(courier => courier is none)
+
+  @couriers.count(courier => courier is not none)
+}
 
 pub fn Plan.total(self, times: Times) -> Int {
   claim result == total_minutes(times, @couriers)

@@ -1,6 +1,6 @@
 // Why an order did or didn't get its nearest courier, found by trying the alternative.
-import ./forcing { is_best_with, solve_forced }
-import ./plan { Plan, is_allowed, is_best }
+import ./forcing { is_unbeaten_with, is_best_with, solve_forced, with_pair }
+import ./plan { Plan, is_allowed, is_as_good, is_best, total_minutes }
 import ./times { Minutes, Pair, Times }
 
 // How much worse one plan is than another. The minutes can be negative if fewer orders are served.
@@ -9,7 +9,15 @@ pub Loss is Ordered
 
 pub const no_loss = Loss { orders: 0, minutes: 0 }
 
+// The rival serves this many orders fewer, and its cells in the table add up to this much more.
+pub spec fn Loss.is_between(self, times: Times, best: Plan, rival: Plan) -> Bool {
+  rival.served() + @orders == best.served()
+    and total_minutes(times, best.couriers) + @minutes == total_minutes(times, rival.couriers)
+}
+
 pub fn loss_of(times: Times, best: Plan, rival: Plan) -> Loss {
+  claim result.is_between(times, best, rival)
+
   // The page never has to show a plan that beats the one that it calls best.
   claim if is_best(times, best) and is_allowed(times, rival) {
     result.orders > 0 or (result.orders == 0 and result.minutes >= 0)
@@ -27,6 +35,7 @@ pub data WhatIf { pair: Pair, plan: Plan, loss: Loss }
 pub fn what_if(times: Times, best: Plan, pair: Pair) -> WhatIf {
   require times.allows(pair.courier, pair.order)
   claim result.pair == pair and is_best_with(times, pair, result.plan)
+  claim result.loss.is_between(times, best, result.plan)
 
   plan = solve_forced(times, pair, best).plan
   WhatIf { pair, loss: loss_of(times, best, plan), plan }
@@ -43,16 +52,80 @@ pub fn reason_for(times: Times, best: Plan, order: Size) -> Reason {
       and times.minutes(other.pair.courier, order) == shortest_wait(times, order)
       and best.wait(times, order) != shortest_wait(times, order)
       and is_best_with(times, other.pair, other.plan)
+      and other.loss.is_between(times, best, other.plan)
+  }
+
+  // The cost is never overstated: no plan that sends any of the nearest couriers does better.
+  claim if result is :passed_over(other) {
+    every rival: Plan {
+      if is_allowed(times, rival) and rival.wait(times, order) == shortest_wait(times, order) {
+        is_as_good(times, other.plan, rival)
+      }
+    }
   }
 
   shortest = shortest_wait(times, order) else return :unreachable
   if best.wait(times, order) == shortest { return :got_nearest }
-  easiest = List
-      .filled_by(times.couriers, courier => Pair { courier, order })
-      .filter(pair => times.minutes(pair.courier, order) == shortest)
-      .min_by(pair => what_if(times, best, pair).loss)
-    else panic("the shortest wait is some courier's")
-  :passed_over(what_if(times, best, easiest))
+  :passed_over(easiest_to_send(times, best, order, shortest))
+}
+
+// Of the couriers who are this many minutes from the order, tries the one who costs least to send.
+fn easiest_to_send(times: Times, best: Plan, order: Size, minutes: Minutes) -> WhatIf {
+  claim result.pair.order == order and times.minutes(result.pair.courier, order) == minutes
+  claim is_best_with(times, result.pair, result.plan)
+    and result.loss.is_between(times, best, result.plan)
+  claim every courier in 0..times.couriers {
+    if times.minutes(courier, order) == minutes {
+      is_unbeaten_with(times, Pair { courier, order }, result.plan)
+    }
+  }
+
+  var easiest: WhatIf? = none
+  for courier in 0..times.couriers {
+    invariant if easiest is some(found) {
+      found.pair.order == order
+        and times.minutes(found.pair.courier, order) == minutes
+        and is_best_with(times, found.pair, found.plan)
+        and found.loss.is_between(times, best, found.plan)
+    }
+
+    invariant every earlier in 0..courier {
+      if times.minutes(earlier, order) == minutes {
+        easiest is some(found)
+          and is_unbeaten_with(times, Pair { courier: earlier, order }, found.plan)
+      }
+    }
+
+    if times.minutes(courier, order) != minutes { continue }
+    tried = what_if(times, best, Pair { courier, order })
+    if easiest is some(found) and found.loss <= tried.loss { continue }
+    easiest = tried
+  }
+
+  easiest else panic("the shortest wait is some courier's")
+}
+
+// A customer never waits longer, or goes without, while a nearer courier stands idle.
+pub proof fn nearer_courier_is_busy(times: Times, best: Plan, pair: Pair) {
+  require is_best(times, best) and times.allows(pair.courier, pair.order)
+  require if best.wait(times, pair.order) is some(wait) {
+    times.minutes(pair.courier, pair.order) is some(minutes) and minutes < wait
+  }
+
+  claim best.is_busy(pair.courier)
+
+  // Otherwise, sending them would make a better plan.
+  if not best.is_busy(pair.courier) {
+    better = with_pair(best, pair)
+    saved = (best.wait(times, pair.order) else 0) - (times.minutes(pair.courier, pair.order) else 0)
+    prove every orders in 0..=times.orders {
+      total_minutes(times, best.couriers[..orders])
+          - total_minutes(times, better.couriers[..orders])
+        == if orders > pair.order { saved } else { 0 }
+    }
+
+    prove is_allowed(times, better) and not is_as_good(times, best, better)
+  }
 }
 
 // Returns the nearest courier's minutes, or none if every pairing for the order is crossed out.
