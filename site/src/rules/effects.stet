@@ -3,7 +3,21 @@ import ./times { Minutes, max_minutes }
 
 pub type Effect = rescued | sooner(Int) | same | later(Int) | stranded
 
+// What each effect tells a customer about their two waits.
+pub spec fn Effect.is_true_of(self, before: Minutes?, after: Minutes?) -> Bool {
+  match self {
+    :rescued => before is none and after is not none
+    :sooner(saved) =>
+      before is some(was) and after is some(now) and saved > 0 and now + saved == was
+    :same => before == after
+    :later(added) => before is some(was) and after is some(now) and added > 0 and was + added == now
+    :stranded => before is not none and after is none
+  }
+}
+
 pub fn effect_of(before: Minutes?, after: Minutes?) -> Effect {
+  claim result.is_true_of(before, after)
+
   match (before, after) {
     (none, some(_)) => :rescued
     (some(_), none) => :stranded

@@ -1,4 +1,4 @@
-import ./helpers { random_times, times_of }
+import ./helpers { all_plans, random_times, times_of }
 
 fn forced(times: Times, courier: Size, order: Size) -> Plan {
   solve_forced(times, Pair { courier, order }, solve(times).plan).plan
@@ -12,27 +12,6 @@ test "the others are paired as well as they can be around the forced pair" {
 
 test "a pair is forced even if that strands another order" {
   expect forced(times_of("4 5 / 6 x"), 0, 0).couriers == [0, none]
-}
-
-fn all_plans(times: Times) -> List<Plan> {
-  var plans: List<Plan> = [Plan.empty(times.orders)]
-  for order in 0..times.orders {
-    for plan in copy plans {
-      for courier in 0..times.couriers {
-        if order >= plan.couriers.size
-            or plan.is_busy(courier)
-            or not times.allows(courier, order) {
-          continue
-        }
-
-        var longer = plan
-        longer.assign(courier, order)
-        plans.push(longer)
-      }
-    }
-  }
-
-  plans
 }
 
 test "of the plans that tie, it disturbs the fewest orders" (seed: u32) {

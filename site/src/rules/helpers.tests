@@ -1,4 +1,5 @@
 import random
+import ./plan { Plan }
 import ./times { Count, Minutes, Times }
 import ./worksheet { Worksheet }
 
@@ -10,6 +11,11 @@ pub fn times_of(text: Str) -> Times {
   }
 
   Times.from_rows(rows) else panic("a test's table is a rectangle")
+}
+
+// Writes a bare grid, whose people get names such as "Courier 1" when it's read.
+pub fn csv_of(times: Times) -> Text {
+  times.rows.map(row => row.map(cell => cell.map(it => "{it}") else "x").join(",")).join("\n")
 }
 
 pub fn values_of(sheet: Worksheet) -> Text {
@@ -32,4 +38,25 @@ pub fn random_times(couriers: Count, orders: Count, seed: u32) -> Times {
   }))
 
   Times { couriers, orders, rows }
+}
+
+pub fn all_plans(times: Times) -> List<Plan> {
+  var plans: List<Plan> = [Plan.empty(times.orders)]
+  for order in 0..times.orders {
+    for plan in copy plans {
+      for courier in 0..times.couriers {
+        if order >= plan.couriers.size
+            or plan.is_busy(courier)
+            or not times.allows(courier, order) {
+          continue
+        }
+
+        var longer = plan
+        longer.assign(courier, order)
+        plans.push(longer)
+      }
+    }
+  }
+
+  plans
 }

@@ -35,7 +35,25 @@ pub fn headline(subject: Str, loss: Loss) -> Text {
   }
 }
 
-pub fn who_loses(board: Board, best: Plan, rival: Plan) -> Text {
+// The customers who are worse off under a rival plan.
+data Losers { delayed: List<Text>, stranded: List<Text> }
+
+fn losers(board: Board, best: Plan, rival: Plan) -> Losers {
+  spec table = board.times()
+  spec orders = range_list(0, board.orders.size)
+  claim result.delayed
+    == orders
+      .filter(
+        order => best.wait(table, order) is some(was)
+          and rival.wait(table, order) is some(now)
+          and now > was
+      )
+      .map(order => board.orders[order])
+  claim result.stranded
+    == orders
+      .filter(order => best.wait(table, order) is not none and rival.wait(table, order) is none)
+      .map(order => board.orders[order])
+
   times = board.times()
   var delayed = List<Text>(), stranded = List<Text>()
   for order, customer in board.orders {
@@ -46,6 +64,11 @@ pub fn who_loses(board: Board, best: Plan, rival: Plan) -> Text {
     }
   }
 
+  Losers { delayed, stranded }
+}
+
+pub fn who_loses(board: Board, best: Plan, rival: Plan) -> Text {
+  Losers { delayed, stranded } = losers(board, best, rival)
   if delayed.is_empty() and stranded.is_empty() { return "Nobody waits longer." }
   sentences = [
     sentence(delayed, "waits longer", "wait longer"),

@@ -14,6 +14,13 @@ pub data Alternative { pair: Pair, premise: Text, knock_ons: List<KnockOn>, verd
 pub data KnockOn { key order: Size, customer: Text, courier: Text, effect: Effect }
 
 pub fn explain(board: Board, best: Plan, order: Size) -> Explanation {
+  claim match reason_for(board.times(), best, order) {
+    :passed_over(other) => result.alternative is some(alternative)
+      and alternative.pair == other.pair
+      and are_the_changes(alternative.knock_ons, board, best, other.plan)
+    else => result.alternative is none
+  }
+
   customer = board.orders[order]
   match reason_for(board.times(), best, order) {
     :unreachable => Explanation {
@@ -56,11 +63,41 @@ fn passed_over(board: Board, best: Plan, other: WhatIf) -> Explanation {
   }
 }
 
+// Everyone whose courier changes is listed once, and nobody else is.
+spec fn are_the_changes(listed: [KnockOn], board: Board, best: Plan, rival: Plan) -> Bool {
+  (every knock_on in listed { knock_on.is_true_of(board, best, rival) })
+    and every order in 0..board.orders.size {
+      listed.count(knock_on => knock_on.order == order)
+        == if best.couriers.get(order) == rival.couriers.get(order) { 0 } else { 1 }
+    }
+}
+
+spec fn KnockOn.is_true_of(self, board: Board, best: Plan, rival: Plan) -> Bool {
+  board.orders.get(@order) == @customer
+    and (if rival.couriers.get(@order) is some(some(sent)) {
+      board.couriers.get(sent) == @courier
+    } else {
+      @courier == "nobody"
+    })
+    and @effect.is_true_of(best.wait(board.times(), @order), rival.wait(board.times(), @order))
+}
+
 // Lists each order whose courier would change, beginning with the one that was asked about.
 fn knock_ons(board: Board, best: Plan, other: WhatIf) -> List<KnockOn> {
+  claim are_the_changes(result, board, best, other.plan)
+
   times = board.times()
   var found = List<KnockOn>()
   for order, customer in board.orders {
+    invariant every listed in 0..board.orders.size {
+      found.count(knock_on => knock_on.order == listed)
+        == if listed >= order or best.couriers.get(listed) == other.plan.couriers.get(listed) {
+          0
+        } else {
+          1
+        }
+    }
+
     if best.couriers[order] == other.plan.couriers[order] { continue }
     effect = effect_of(best.wait(times, order), other.plan.wait(times, order))
     found.push(KnockOn { order, customer, courier: courier_name(board, other.plan, order), effect })

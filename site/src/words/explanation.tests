@@ -1,6 +1,7 @@
-import ../rules/helpers { SmallCount, random_times }
+import ../rules/helpers { SmallCount, all_plans, csv_of, random_times }
 import ../rules/hungarian { solve }
 import ../rules/spreadsheet { read_board }
+import ../rules/times { Times }
 
 fn answer(csv: Str, order: Size) -> List<Text> {
   board = read_board(csv)
@@ -41,7 +42,83 @@ test "every order of any table has an answer" (
   orders: SmallCount,
   seed: u32,
 ) {
-  rows = random_times(couriers, orders, seed).rows
-  csv = rows.map(row => row.map(cell => cell.map(it => "{it}") else "x").join(",")).join("\n")
+  csv = csv_of(random_times(couriers, orders, seed))
   for order in 0..orders { expect answer(csv, order)[0].contains("Order {order + 1}") }
 }
+
+test "every name and figure in an answer is what trying every plan gives" (seed: u32) {
+  times = random_times(each(2, 4), each(3, 4), seed)
+  (best, plans) = (solve(times).plan, all_plans(times))
+  for order in 0..times.orders {
+    shortest = times.rows.filter_map(row => row[order]).min() else continue
+    if waits(times, best)[order] == shortest { continue }
+    rivals = plans.filter(plan => waits(times, plan)[order] == shortest)
+    lowest = rivals.map(plan => score(times, plan)).min()
+    told = answer(csv_of(times), order)
+    expect rivals.any(
+      rival => score(times, rival) == lowest and told == plain_answer(times, best, rival, order)
+    )
+  }
+}
+
+fn waits(times: Times, plan: Plan) -> List<Int?> {
+  List.filled_by(times.orders, order => some(Int(try times.rows[try plan.couriers[order]][order])))
+}
+
+// Returns how many orders go unserved, and the total.
+fn score(times: Times, plan: Plan) -> (Int, Int) {
+  (waits(times, plan).count(it => it is none), waits(times, plan).sum(it => it else 0))
+}
+
+// Writes a passed-over customer's answer from the two plans, with none of the page's own helpers.
+fn plain_answer(times: Times, best: Plan, rival: Plan, asking: Size) -> List<Text> {
+  (before, after) = (waits(times, best), waits(times, rival))
+  (customer, nearest) = ("Order {asking + 1}", sent_to(rival, asking))
+  elsewhere = best.couriers.find(rival.couriers[asking]) else panic("the nearest courier is idle")
+  outcome = if before[asking] is some(wait) {
+    "waits {in_words(wait)} for {sent_to(best, asking)}"
+  } else {
+    "isn't served"
+  }
+
+  away = in_words(after[asking] else panic("the rival serves this customer"))
+  var lines: List<Text> = [
+    "Why didn't {customer} get {nearest}?",
+    "{nearest} is nearest, {away} away, but goes to Order {elsewhere + 1}. {customer} {outcome}.",
+    "If {nearest} went to {customer}, then at best:",
+  ]
+
+  for order in 0..times.orders {
+    if best.couriers[order] == rival.couriers[order] { continue }
+    line = "- Order {order + 1} gets {sent_to(rival, order)}: {change(before[order], after[order])}"
+    lines.insert(if order == asking { 3 } else { lines.size }, line)
+  }
+
+  lines.push(plain_verdict(times, best, rival))
+  lines
+}
+
+fn plain_verdict(times: Times, best: Plan, rival: Plan) -> Text {
+  ((unserved, total), (rival_unserved, rival_total)) = (score(times, best), score(times, rival))
+  if rival_unserved > unserved {
+    served = (times.orders - rival_unserved).with_noun("order", "orders")
+    "Only {served} could be served, rather than {times.orders - unserved}."
+  } else if rival_total > total {
+    "The total wait would rise from {total} to {in_words(rival_total)}."
+  } else {
+    "It's a tie. The total would still be {in_words(total)}, so either plan would do."
+  }
+}
+
+fn change(before: Int?, after: Int?) -> Text {
+  was = before else return "now served"
+  now = after else return "no longer served"
+  if now == was { return "no change" }
+  "{(now - was).abs()} min {if now < was { "sooner" } else { "longer" }}"
+}
+
+fn sent_to(plan: Plan, order: Size) -> Text {
+  plan.couriers[order].map(courier => "Courier {courier + 1}") else "nobody"
+}
+
+fn in_words(minutes: Int) -> Text { minutes.with_noun("minute", "minutes") }
