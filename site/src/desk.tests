@@ -43,10 +43,23 @@ test "a saved table that breaks the rules is set aside" {
       `{"couriers":["A"],"orders":["B"],"cells":[[]]}`,
       `{"couriers":["A"],"orders":["B"],"cells":[[{"minutes":-1}]]}`,
       `{"couriers":["A"],"orders":["B"],"cells":[[{}]],"forced":{"courier":0,"order":0}}`,
+      `{"couriers":[""],"orders":["Sam","Sam"],"cells":[[{"minutes":2},{}]]}`,
+      `{"couriers":["A"],"orders":["Sam","Sam"],"cells":[[{},{}]]}`,
+      `{"couriers":["A"],"orders":["Sam","Sam "],"cells":[[{},{}]]}`,
+      `{"couriers":["A","A"],"orders":["B"],"cells":[[{}],[{}]]}`,
+      `{"couriers":[""],"orders":["B"],"cells":[[{}]]}`,
+      `{"couriers":["A"],"orders":[" "],"cells":[[{}]]}`,
     ),
   )
   tab.reload()
   expect summary(tab) == "5 of 5 served in 51 minutes"
+}
+
+test "a saved table that keeps the rules is opened, even if a courier has a customer's name" {
+  tab = open_tab("/")
+  tab.store(:local, "board", `{"couriers":["Sam"],"orders":["Sam"],"cells":[[{"minutes":2}]]}`)
+  tab.reload()
+  expect summary(tab) == "1 of 1 served in 2 minutes"
 }
 
 test "the page still works if nothing can be saved" {

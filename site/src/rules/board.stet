@@ -43,6 +43,8 @@ pub type Board {
 }
   claim 1 <= @couriers.size <= max_count and 1 <= @orders.size <= max_count
   claim @cells.size == @couriers.size and every row in @cells { row.size == @orders.size }
+  // The page finds people by name, and names them in its answers.
+  claim are_names(@couriers) and are_names(@orders)
   // A crossed-out pairing is never the forced one.
   claim if @forced is some(pair) {
     pair.courier < @couriers.size
@@ -52,9 +54,18 @@ pub type Board {
 
 pub Board is Json
 
+// No name is empty, has space around it, or is repeated.
+fn are_names(names: [Text]) -> Bool {
+  every index, name in names {
+    not name.is_empty()
+      and unicode.trim(name) == name
+      and every earlier in 0..index { names[earlier] != name }
+  }
+}
+
 // Returns the smallest board, whose one cell is blank.
-pub fn Board.new(courier: Str, order: Str) -> Board {
-  Board { couriers: [courier], orders: [order], cells: [[Cell {}]] }
+pub fn Board.new() -> Board {
+  Board { couriers: ["Courier 1"], orders: ["Order 1"], cells: [[Cell {}]] }
 }
 
 pub fn Board.names(self, side: Side) -> [Text] {
@@ -102,7 +113,7 @@ pub fn Board.force(edit self, choice: Pair?) {
 
 pub fn Board.rename(edit self, side: Side, index: Size, text: Str) {
   name = unicode.trim(text)
-  if name.is_empty() { fail Refusal { message: "Each {side.noun} needs a name." } }
+  if name.is_blank() { fail Refusal { message: "Each {side.noun} needs a name." } }
   if @find(side, name) is some(other) and other != index {
     fail Refusal { message: "Two {side.noun}s can't both be called {name}." }
   }
@@ -137,6 +148,8 @@ pub fn Board.add(edit self, side: Side) {
 }
 
 fn Board.unused_name(self, side: Side) -> Text {
+  claim not result.is_empty() and unicode.trim(result) == result and not @names(side).has(result)
+
   var number: Int = @names(side).size + 1
   while @find(side, "{side.title} {number}") is not none { number += 1 }
   "{side.title} {number}"

@@ -2,7 +2,8 @@ const corner = Pair { courier: 1, order: 1 }
 
 // Returns a board of two by two, whose last cell is 7 minutes and is forced.
 fn small_board() -> Board {
-  var board = Board("Ana", "Priya")
+  var board = Board()
+  board.rename(:couriers, 0, "Ana")
   board.add(:couriers)
   board.add(:orders)
   board.type_in(corner, " 7 ")
@@ -33,7 +34,7 @@ test "the forced pairing follows its people, and goes when one of them does" {
 
 test "names are never blank or repeated" {
   var board = small_board()
-  expect board.rename(:couriers, 1, each(" ", "Ana ")) fails Refusal { .. }
+  expect board.rename(:couriers, 1, each("", " ", "\u{200b}", "Ana ")) fails Refusal { .. }
   board.rename(:couriers, 1, "Courier 3")
   board.add(:couriers)
   expect board.couriers == ["Ana", "Courier 3", "Courier 4"]

@@ -53,7 +53,7 @@ fn numbered(title: Str, count: Size) -> List<Text> {
 }
 
 fn blank_board(couriers: [Text], orders: [Text]) -> Board {
-  var board = Board("Courier 1", "Order 1")
+  var board = Board()
   name_side(edit board, :couriers, couriers)
   name_side(edit board, :orders, orders)
   board

@@ -28,6 +28,8 @@ test "a table that can't be used is refused with the reason" {
   expect problem_with(",Priya") == "There are names here, but no times."
   expect problem_with("1,2\n3") == "Row 2 has 1 cell, but the first row has 2."
   expect problem_with(",Sam,Sam\nAna,1,2") == "Two orders can't both be called Sam."
+  expect problem_with(",Sam\n,1") == "Each courier needs a name."
+  expect problem_with(",Sam,\u{200b}\nAna,1,2") == "Each order needs a name."
   expect problem_with(",Sam\nAna,7.5").starts_with("Ana to Sam: “7.5” isn't a time.")
   expect problem_with(",Sam\n\"Ana,7") == "Line 2 can't be read. Check its quotation marks."
   expect problem_with("1\n".repeat(13)) == "The table has room for 12 couriers."
