@@ -8,6 +8,10 @@ pub table Side | noun: Str | title: Str {
   orders       | "order"   | "Order"
 }
 
+pub spec fn Side.opposite(self) -> Side {
+  if self == :couriers { :orders } else { :couriers }
+}
+
 // Crossing a cell out keeps its minutes, so that they come back if it's restored.
 pub data Cell { minutes: Minutes? = none, is_crossed: Bool = false }
 pub Cell is Json
@@ -22,7 +26,20 @@ pub fn Cell.is_blank(self) -> Bool { @minutes is none and not @is_crossed }
 // Why a change wasn't made, in words for the analyst.
 pub data Refusal { message: Text }
 
+// The text is this cell's minutes, a cross, or nothing.
+pub spec fn Cell.is_written_as(self, text: Str) -> Bool {
+  trimmed = unicode.trim(text)
+  if @minutes is some(minutes) { return not @is_crossed and parsed_int(trimmed) == minutes }
+  if @is_crossed { trimmed is "x" | "X" | "×" | "✕" | "-" } else { trimmed.is_empty() }
+}
+
 pub fn read_cell(text: Str) -> Cell {
+  claim if succeeds {
+    result.is_written_as(text)
+  } else {
+    every cell: Cell { not cell.is_written_as(text) }
+  }
+
   trimmed = unicode.trim(text)
   if trimmed.is_empty() { return Cell {} }
   if trimmed is "x" | "X" | "×" | "✕" | "-" { return Cell { is_crossed: true } }
@@ -87,23 +104,61 @@ pub fn Board.times(self) -> Times {
   Times { couriers: @couriers.size, orders: @orders.size, rows }
 }
 
-pub fn Board.set_cell(edit self, pair: Pair, cell: Cell) {
+// Everyone keeps their place, and every other cell is as it was. The forced pairing stays, unless
+// it can no longer be used.
+pub spec fn Board.differs_only_at(self, before: Board, pair: Pair) -> Bool {
+  @couriers == before.couriers
+    and @orders == before.orders
+    and (every courier in 0..@couriers.size {
+      every order in 0..@orders.size {
+        (courier == pair.courier and order == pair.order)
+          or @cells[courier][order] == before.cells[courier][order]
+      }
+    })
+    and @forced
+      == if before.forced is some(was) and @cells[was.courier][was.order].usable_minutes() is none {
+        none
+      } else {
+        before.forced
+      }
+}
+
+fn Board.set_cell(edit self, pair: Pair, cell: Cell) {
   if @forced == pair and cell.usable_minutes() is none { @forced = none }
   @cells[pair.courier][pair.order] = cell
 }
 
 pub fn Board.type_in(edit self, pair: Pair, text: Str) {
+  claim succeeds == read_cell(text) succeeds
+  claim if fails { identical(self, old self) } else { @differs_only_at(old self, pair) }
+  claim if read_cell(text) returns entry {
+    @cells[pair.courier][pair.order]
+      == if entry.is_crossed {
+        Cell { ..(old @cells)[pair.courier][pair.order], is_crossed: true }
+      } else {
+        entry
+      }
+  }
+
   typed = read_cell(text)
   minutes = if typed.is_crossed { @cells[pair.courier][pair.order].minutes } else { typed.minutes }
   @set_cell(pair, Cell { ..typed, minutes })
 }
 
 pub fn Board.toggle_cross(edit self, pair: Pair) {
+  claim @differs_only_at(old self, pair)
+  claim @cells[pair.courier][pair.order].minutes == (old @cells)[pair.courier][pair.order].minutes
+  claim @cells[pair.courier][pair.order].is_crossed
+    != (old @cells)[pair.courier][pair.order].is_crossed
+
   cell = @cells[pair.courier][pair.order]
   @set_cell(pair, Cell { ..cell, is_crossed: not cell.is_crossed })
 }
 
 pub fn Board.force(edit self, choice: Pair?) {
+  claim fails == (choice is some(pair) and not (old self).times().allows(pair.courier, pair.order))
+  claim identical(self, if fails { old self } else { Board { ..old self, forced: choice } })
+
   if choice is some(pair) and @cells[pair.courier][pair.order].usable_minutes() is none {
     fail Refusal { message: "A pairing that's crossed out can't be forced." }
   }
@@ -112,6 +167,18 @@ pub fn Board.force(edit self, choice: Pair?) {
 }
 
 pub fn Board.rename(edit self, side: Side, index: Size, text: Str) {
+  spec wanted = unicode.trim(text)
+  spec is_taken = any other, taken in (old self).names(side) { other != index and taken == wanted }
+  claim fails == (wanted.is_blank() or is_taken)
+  claim if fails {
+    identical(self, old self)
+  } else {
+    @names(side) == (old self).names(side).with_item_at(index, wanted)
+  }
+
+  claim @names(side.opposite()) == (old self).names(side.opposite())
+  claim @cells == old @cells and @forced == old @forced
+
   name = unicode.trim(text)
   if name.is_blank() { fail Refusal { message: "Each {side.noun} needs a name." } }
   if @find(side, name) is some(other) and other != index {
@@ -130,6 +197,18 @@ fn Board.find(self, side: Side, name: Str) -> Size? {
 
 // Adds a row or a column of blank cells, under a name such as "Courier 6".
 pub fn Board.add(edit self, side: Side) {
+  spec count = (old self).names(side).size
+  claim fails == (count == max_count)
+  claim if fails { identical(self, old self) } else { (old self).is_without(self, side, count) }
+  claim @forced == old @forced and @agrees_with(old self)
+
+  // The newcomer has no times yet.
+  claim every courier, row in @cells {
+    every order, cell in row {
+      (courier < old @couriers.size and order < old @orders.size) or cell == Cell {}
+    }
+  }
+
   if @names(side).size == max_count {
     fail Refusal { message: "The table has room for {max_count} {side.noun}s." }
   }
@@ -155,7 +234,39 @@ fn Board.unused_name(self, side: Side) -> Text {
   "{side.title} {number}"
 }
 
+// This is the larger board with one name taken out, along with that person's row or column.
+spec fn Board.is_without(self, larger: Board, side: Side, index: Size) -> Bool {
+  index < larger.names(side).size
+    and @names(side) == larger.names(side).without(index)
+    and @names(side.opposite()) == larger.names(side.opposite())
+    and match side {
+      :couriers => @cells == larger.cells.without(index)
+      :orders => every courier, row in larger.cells { @cells[courier] == row.without(index) }
+    }
+}
+
+// A courier and a customer who are named on both boards have the same cell on both.
+spec fn Board.agrees_with(self, other: Board) -> Bool {
+  every row, courier in @couriers {
+    every column, customer in @orders {
+      if other.couriers.find(courier) is some(other_row)
+          and other.orders.find(customer) is some(other_column) {
+        @cells[row][column] == other.cells[other_row][other_column]
+      }
+    }
+  }
+}
+
 pub fn Board.remove(edit self, side: Side, index: Size) {
+  claim fails == ((old self).names(side).size == 1)
+  claim if fails { identical(self, old self) } else { @is_without(old self, side, index) }
+  claim @agrees_with(old self)
+
+  // The forced pairing is only released if one of its people goes.
+  claim if old @forced is some(was) and @forced is none {
+    index == if side == :couriers { was.courier } else { was.order }
+  }
+
   // The forced pairing never slides over to other people.
   claim if @forced is some(pair) {
     old @forced is some(was)
