@@ -1,25 +1,147 @@
 // Reads a board from cells that were copied from a spreadsheet, or from CSV.
 import csv
+import unicode
 import ./board { Board, Refusal, Side, read_cell }
 import ./times { Pair }
 
+type Row = List<Text>
+
 // The first row and column hold names, unless the very first cell is a time or a cross.
 pub fn read_board(text: Str) -> Board {
-  rows = read_rows(text)
-  has_names = (read_cell(rows[0][0]).is_blank()) catch _ { true }
-  skipped = if has_names { 1 } else { 0 }
-  if rows.size == skipped or rows[0].size == skipped {
+  claim if succeeds and read_lines(text) returns pasted {
+    result.forced is none
+      and if has_names(pasted) {
+        is_named_copy(result, pasted)
+      } else {
+        is_bare_copy(result, pasted)
+      }
+  }
+
+  lines = read_lines(text)
+  if has_names(lines) { named_board(lines) } else { bare_board(lines) }
+}
+
+// Each time is under the name at the top of its column, and beside the one at the start of its row.
+spec fn is_named_copy(board: Board, lines: [Row]) -> Bool {
+  rows = lines.filter(has_text)
+  rows.size == board.couriers.size + 1
+    and (every row in rows { row.size == board.orders.size + 1 })
+    and (every order, name in board.orders { name == unicode.trim(rows[0][order + 1]) })
+    and (every courier, name in board.couriers { name == unicode.trim(rows[courier + 1][0]) })
+    and every courier, cells in board.cells {
+      every order, cell in cells { cell.is_written_as(rows[courier + 1][order + 1]) }
+    }
+}
+
+// People are numbered by their row or column. All that's left out is blank: the rows after the last
+// courier's, and any lines that aren't as wide as the table.
+spec fn is_bare_copy(board: Board, lines: [Row]) -> Bool {
+  rows = lines.filter(line => line.size == board.orders.size)
+  rows.size >= board.couriers.size
+    and (every line in lines { line.size == board.orders.size or is_blank_row(line) })
+    and (every index in board.couriers.size..rows.size { is_blank_row(rows[index]) })
+    and (every order, name in board.orders { name == "Order {order + 1}" })
+    and (every courier, name in board.couriers { name == "Courier {courier + 1}" })
+    and every courier, cells in board.cells {
+      every order, cell in cells { cell.is_written_as(rows[courier][order]) }
+    }
+}
+
+spec fn is_blank_row(row: [Text]) -> Bool {
+  every cell in row {
+    every char in utf8_chars(cell) { is_blank_char(char) }
+  }
+}
+
+fn has_text(row: Row) -> Bool {
+  claim result == not is_blank_row(row)
+
+  row.any(cell => not cell.is_blank())
+}
+
+fn has_names(lines: [Row]) -> Bool {
+  corner = lines.first_where(has_text)?.first() else return false
+  (read_cell(corner).is_blank()) catch _ { true }
+}
+
+// An empty line is kept, since in a table of one column it's a blank cell.
+fn read_lines(text: Str) -> List<Row> {
+  separator = if text.has('\t') { '\t' } else { csv.guess_separator(text) }
+  var reader = csv.reader_with_blank_lines(text.strip_prefix("\u{feff}") else text, separator)
+  reader.read_all() catch problem {
+    fail Refusal { message: "Line {problem.line} can't be read. Check its quotation marks." }
+  }
+}
+
+// Refuses the rows unless there's at least one, and they're all of the same length.
+fn width_of(rows: [Row]) -> Size {
+  first = rows.first() else fail Refusal { message: "There's no table here yet." }
+  if rows.find_where(row => row.size != first.size) is some(index) {
+    cells = rows[index].size.with_noun("cell", "cells")
+    fail Refusal { message: "Row {index + 1} has {cells}, but the first row has {first.size}." }
+  }
+
+  first.size
+}
+
+fn named_board(lines: [Row]) -> Board {
+  claim if succeeds { result.forced is none and is_named_copy(result, lines) }
+
+  rows = lines.filter(has_text)
+  if width_of(rows) == 1 or rows.size == 1 {
     fail Refusal { message: "There are names here, but no times." }
   }
 
-  var board = if has_names {
-    blank_board(rows[1..].map(row => row[0]), rows[0][1..])
-  } else {
-    blank_board(numbered("Courier", rows.size), numbered("Order", rows[0].size))
+  board_of(rows[1..].map(row => row[0]), rows[0][1..], rows[1..].map(row => row[1..].list()))
+}
+
+// Only its position says whose a row is, so a blank one has to keep its place.
+fn bare_board(lines: [Row]) -> Board {
+  claim if succeeds { result.forced is none and is_bare_copy(result, lines) }
+
+  width = width_of(lines.filter(has_text))
+  rows = lines.filter(line => line.size == width)
+  last = rows.find_last_where(has_text) else panic("the width is that of a row with text")
+  prove every index in last + 1..rows.size { is_blank_row(rows[index]) }
+  board_of(numbered("Courier", last + 1), numbered("Order", width), rows[..last + 1])
+}
+
+fn numbered(title: Str, count: Size) -> List<Text> {
+  proved require title is "Courier" | "Order"
+  claim result.size == count
+  claim every index, name in result { unicode.trim(name) == "{title} {index + 1}" }
+
+  List.filled_by(count, index => "{title} {index + 1}")
+}
+
+fn board_of(couriers: [Text], orders: [Text], rows: [Row]) -> Board {
+  proved require rows.size == couriers.size > 0 and orders.size > 0
+  proved require every row in rows { row.size == orders.size }
+  claim if succeeds {
+    result.forced is none
+      and are_trimmed(result.couriers, couriers)
+      and are_trimmed(result.orders, orders)
+      and every courier, cells in result.cells {
+        every order, cell in cells { cell.is_written_as(rows[courier][order]) }
+      }
   }
 
-  for courier, row in rows[skipped..] {
-    for order, cell in row[skipped..] {
+  var board = Board()
+  name_side(edit board, :couriers, couriers)
+  name_side(edit board, :orders, orders)
+  spec named = board
+  for courier, row in rows {
+    invariant board.couriers == named.couriers
+      and board.orders == named.orders
+      and board.forced is none
+    invariant is_filled_up_to(board, rows, courier, 0)
+
+    for order, cell in row {
+      invariant board.couriers == named.couriers
+        and board.orders == named.orders
+        and board.forced is none
+      invariant is_filled_up_to(board, rows, courier, order)
+
       board.type_in(Pair { courier, order }, cell) catch refusal {
         fail Refusal {
           message: "{board.couriers[courier]} to {board.orders[order]}: {refusal.message}",
@@ -31,36 +153,39 @@ pub fn read_board(text: Str) -> Board {
   board
 }
 
-// Returns at least one row, and all of the same length.
-fn read_rows(text: Str) -> List<List<Text>> {
-  separator = if text.has('\t') { '\t' } else { csv.guess_separator(text) }
-  var rows = csv.rows(text, separator) catch problem {
-    fail Refusal { message: "Line {problem.line} can't be read. Check its quotation marks." }
-  }
-
-  rows.retain(row => row.any(cell => not cell.is_blank()))
-  first = rows.first() else fail Refusal { message: "There's no table here yet." }
-  if rows.find_where(row => row.size != first.size) is some(index) {
-    cells = rows[index].size.with_noun("cell", "cells")
-    fail Refusal { message: "Row {index + 1} has {cells}, but the first row has {first.size}." }
-  }
-
-  rows
+spec fn are_trimmed(names: [Text], written: [Text]) -> Bool {
+  names.size == written.size and every index, name in names { name == unicode.trim(written[index]) }
 }
 
-fn numbered(title: Str, count: Size) -> List<Text> {
-  List.filled_by(count, index => "{title} {index + 1}")
+spec fn is_filled_up_to(board: Board, rows: [Row], next_courier: Int, next_order: Int) -> Bool {
+  rows.size == board.couriers.size
+    and (every row in rows { row.size == board.orders.size })
+    and every courier in 0..board.couriers.size {
+      every order in 0..board.orders.size {
+        if courier < next_courier or (courier == next_courier and order < next_order) {
+          board.cells[courier][order].is_written_as(rows[courier][order])
+        } else {
+          board.cells[courier][order].is_blank()
+        }
+      }
+    }
 }
 
-fn blank_board(couriers: [Text], orders: [Text]) -> Board {
-  var board = Board()
-  name_side(edit board, :couriers, couriers)
-  name_side(edit board, :orders, orders)
-  board
+spec fn is_unfilled(board: Board) -> Bool {
+  board.forced is none and every row in board.cells {
+    every cell in row { cell.is_blank() }
+  }
 }
 
 fn name_side(edit board: Board, side: Side, names: [Text]) {
+  proved require is_unfilled(board) and board.names(side).size == 1 and names.size > 0
+  claim is_unfilled(board) and board.names(side.opposite()) == (old board).names(side.opposite())
+  claim if succeeds { are_trimmed(board.names(side), names) }
+
   for index, name in names {
+    invariant board.names(side).size == max(index, 1)
+    invariant every done in 0..index { board.names(side)[done] == unicode.trim(names[done]) }
+
     if index > 0 { board.add(side) }
     board.rename(side, index, name)
   }

@@ -1,4 +1,5 @@
-import ./helpers { times_of }
+import ./helpers { csv_of, random_times, times_of }
+import ./times { Count }
 
 test "names and times are read, whatever separates them" {
   board = read_board(
@@ -12,6 +13,38 @@ test "a bare grid of times gets numbered names" {
   board = read_board("x\t5\n6\t7")
   expect board.couriers == ["Courier 1", "Courier 2"] and board.orders == ["Order 1", "Order 2"]
   expect board.times() == times_of("x 5 / 6 7")
+}
+
+test "a blank row in a bare grid keeps its place, so no time moves to another courier" {
+  expect read_board("1\t2\n\t\n3\t4").times() == times_of("1 2 / x x / 3 4")
+  expect read_board("\t\n1\t2").times() == times_of("x x / 1 2")
+  expect read_board("1\r\n\r\n3\r\n").times() == times_of("1 / x / 3")
+}
+
+test "other blank lines, and a byte order mark, are skipped" {
+  text = each("\n1,2\n\n3,4\n,\n\n", "\u{feff}\"1\",2\n3,4", ",,\n,Ida,Jon\nKit,1,2\n,,\nLou,3,4")
+  expect read_board(text).times() == times_of("1 2 / 3 4")
+}
+
+test "any table that's allowed is read back as it was written" (
+  couriers: Count,
+  orders: Count,
+  seed: u32,
+) {
+  times = random_times(couriers, orders, seed)
+  separator = each(",", "\t", ";")
+  expect read_board(csv_of(times).replace(",", separator)).times() == times
+
+  // These names count down, so they clash with those that new rows and columns get at first.
+  customers = List.filled_by(orders, order => "Order {orders - order}")
+  riders = List.filled_by(couriers, courier => "Courier {couriers - courier}")
+  var text = ",{customers.join(",")}"
+  for index, line in csv_of(times).replace("x", each("x", "")).split('\n').list() {
+    text.add("\n{riders[index]},{line}")
+  }
+
+  board = read_board(text.replace(",", separator))
+  expect board.couriers == riders and board.orders == customers and board.times() == times
 }
 
 test "order numbers can be names" {
