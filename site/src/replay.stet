@@ -1,6 +1,6 @@
 // Which step of the method is showing, and whether it's moving on by itself.
 import ./desk
-import ./rules/hungarian { Move }
+import ./rules/working { Move }
 
 pub table Speed | label: Str | pause: Duration {
   slow          | "Slow"     | 6s

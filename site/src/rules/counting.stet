@@ -52,6 +52,23 @@ pub proof fn uses_at_most_all(weights: [Int], plan: Plan) {
   counted_once(weights, plan, plan.couriers.size)
 }
 
+pub proof fn as_many_busy_as_served(plan: Plan, busy: [Bool]) {
+  require is_among(plan, busy.size) and busy.size == plan.couriers.size
+  require every courier in 0..busy.size { busy[courier] == plan.is_busy(courier) }
+  claim busy.count_of(true) == plan.served()
+
+  ones = range_list(0, busy.size).map(_ => 1)
+  counted_once(ones, plan, busy.size)
+  prove every orders in 0..=busy.size {
+    weight_used(ones, plan.couriers[..orders])
+      == plan.couriers[..orders].count(entry => entry is not none)
+  }
+
+  prove every couriers in 0..=busy.size {
+    busy_weights(ones, plan.couriers)[..couriers].sum() == busy[..couriers].count_of(true)
+  }
+}
+
 // This is the pigeonhole principle.
 pub proof fn full_when_all_busy(plan: Plan) {
   require is_among(plan, plan.couriers.size)

@@ -1,7 +1,8 @@
 // What happens if one courier has to take one order.
-import ./hungarian { Solution, Step, read_off, solve, work_through }
+import ./hungarian { Solution, read_off, solve, work_through }
 import ./plan { Plan, is_allowed, is_as_good, is_best, total_minutes }
 import ./times { Minutes, Pair, Times }
+import ./working { Working, is_sound }
 import ./worksheet { Worksheet }
 
 // The plan has the pair, and no plan that also has it is better.
@@ -20,13 +21,15 @@ pub spec fn is_unbeaten_with(times: Times, pair: Pair, plan: Plan) -> Bool {
 pub fn solve_forced(times: Times, pair: Pair, usual: Plan) -> Solution {
   require times.allows(pair.courier, pair.order)
   claim is_best_with(times, pair, result.plan) and result.ends_on_plan()
+  claim is_sound(result.steps)
   claim terminates
   claim never panics
 
-  var sheet = Worksheet(without_rivals(times, pair)), steps = List<Step>()
-  work_through(edit sheet, edit steps)
-  if break_tie(edit sheet, usual) { steps.push(Step { move: :break_tie, sheet }) }
-  solution = read_off(sheet, steps)
+  var sheet = Worksheet(without_rivals(times, pair))
+  var working = Working(sheet)
+  work_through(edit sheet, edit working)
+  if break_tie(edit sheet, usual) { working.record(:break_tie, sheet) }
+  solution = read_off(sheet, working)
   proof crossing_out_forces(times, pair, sheet.times, solution.plan)
   solution
 }

@@ -2,31 +2,9 @@
 import ./optimal { finished_is_best }
 import ./plan { Plan, is_best }
 import ./search { Search }
-import ./times { Pair, Times }
-import ./worksheet { Lines, Worksheet }
-
-// Lines through every zero, and the smallest cell that they miss, whose value is `amount`.
-pub data Cover { lines: Lines, smallest: Pair, amount: Int }
-
-pub type Move =
-  | start
-  | subtract_rows
-  | subtract_columns
-  | pair
-  | cover(Cover)
-  | adjust(Cover)
-  | break_tie
-  | finish
-
-pub fn Move.cover_shown(self) -> Cover? {
-  match self {
-    :cover(cover) | :adjust(cover) => cover
-    else => none
-  }
-}
-
-// A move, and the worksheet as that move left it.
-pub data Step { move: Move, sheet: Worksheet }
+import ./times { Times }
+import ./working { Cover, Step, Working, is_sound }
+import ./worksheet { Worksheet }
 
 pub data Solution { plan: Plan, steps: List<Step> }
 
@@ -37,49 +15,51 @@ pub spec fn Solution.ends_on_plan(self) -> Bool {
 
 pub fn solve(times: Times) -> Solution {
   claim is_best(times, result.plan) and result.ends_on_plan()
+  claim is_sound(result.steps)
   claim terminates
   claim never panics
 
-  var sheet = Worksheet(times), steps = List<Step>()
-  work_through(edit sheet, edit steps)
-  read_off(sheet, steps)
+  var sheet = Worksheet(times)
+  var working = Working(sheet)
+  work_through(edit sheet, edit working)
+  read_off(sheet, working)
 }
 
-pub fn work_through(edit sheet: Worksheet, edit steps: List<Step>) {
+pub fn work_through(edit sheet: Worksheet, edit working: Working) {
   proved require not sheet.is_finished()
   claim sheet.is_finished() and sheet.times == old sheet.times
 
-  steps.push(Step { move: :start, sheet })
-  subtract_minimums(edit sheet, edit steps)
+  subtract_minimums(edit sheet, edit working)
   while not sheet.is_finished() {
     decreases sheet.side - sheet.pairs.served()
 
-    add_pair(edit sheet, edit steps)
+    add_pair(edit sheet, edit working)
   }
 }
 
-pub fn read_off(sheet: Worksheet, take steps: List<Step>) -> Solution {
+pub fn read_off(sheet: Worksheet, take working: Working) -> Solution {
   proved require sheet.is_finished()
   claim is_best(sheet.times, result.plan) and result.ends_on_plan()
+  claim is_sound(result.steps)
 
-  steps.push(Step { move: :finish, sheet })
+  working.record(:finish, sheet)
   plan = sheet.real_pairs()
   proof finished_is_best(sheet, plan)
-  Solution { plan, steps }
+  Solution { plan, steps: working.steps }
 }
 
-fn subtract_minimums(edit sheet: Worksheet, edit steps: List<Step>) {
+fn subtract_minimums(edit sheet: Worksheet, edit working: Working) {
   proved require not sheet.is_finished()
   claim sheet.times == old sheet.times
 
   for row in 0..sheet.side { sheet.subtract_row_minimum(row) }
-  steps.push(Step { move: :subtract_rows, sheet })
+  working.record(:subtract_rows, sheet)
   for column in 0..sheet.side { sheet.subtract_column_minimum(column) }
-  steps.push(Step { move: :subtract_columns, sheet })
+  working.record(:subtract_columns, sheet)
 }
 
 // Pairs one more column, and adjusts the table whenever the search runs out of zeros.
-fn add_pair(edit sheet: Worksheet, edit steps: List<Step>) {
+fn add_pair(edit sheet: Worksheet, edit working: Working) {
   proved require not sheet.is_finished()
   claim sheet.times == old sheet.times and sheet.pairs.served() == old sheet.pairs.served() + 1
 
@@ -93,14 +73,14 @@ fn add_pair(edit sheet: Worksheet, edit steps: List<Step>) {
     amount = sheet.value(smallest.courier, smallest.order)
     if amount > 0 {
       cover = Cover { lines: search.lines, smallest, amount }
-      steps.push(Step { move: :cover(cover), sheet })
+      working.record(:cover(cover), sheet)
       sheet.adjust(search.lines, amount)
-      steps.push(Step { move: :adjust(cover), sheet })
+      working.record(:adjust(cover), sheet)
     }
 
     holder = sheet.pairs.couriers[smallest.order] else {
       sheet.set_pairs(search.pairs_with(sheet, smallest))
-      steps.push(Step { move: :pair, sheet })
+      working.record(:pair, sheet)
       return
     }
 

@@ -3,7 +3,7 @@
 // It starts from the rows that have no pair, and follows their zeros. If a zero's column is taken,
 // then the row that has it could be freed, so the search goes on from that row too. The textbook's
 // lines go through the rows that it hasn't reached, and the columns that it has.
-import ./counting { full_when_all_busy }
+import ./counting { as_many_busy_as_served, full_when_all_busy }
 import ./plan { Plan }
 import ./times { Pair }
 import ./worksheet { Lines, Worksheet }
@@ -12,13 +12,16 @@ import ./worksheet { Lines, Worksheet }
 pub type Search { pub readonly lines: Lines, freeing: List<Plan> }
 
 pub spec fn Search.fits(self, sheet: Worksheet) -> Bool {
-  sheet.is_covered_by(@lines) and @freeing.size == sheet.side and every row in 0..sheet.side {
-    if @lines.rows[row] {
-      sheet.pairs.is_busy(row)
-    } else {
-      not @freeing[row].is_busy(row) and is_reshuffle(sheet, @lines, @freeing[row])
+  sheet.is_covered_by(@lines)
+    and @lines.count() == sheet.pairs.served()
+    and @freeing.size == sheet.side
+    and every row in 0..sheet.side {
+      if @lines.rows[row] {
+        sheet.pairs.is_busy(row)
+      } else {
+        not @freeing[row].is_busy(row) and is_reshuffle(sheet, @lines, @freeing[row])
+      }
     }
-  }
 }
 
 // Only the rows and columns that have been reached are paired differently, and only on zeros.
@@ -39,6 +42,7 @@ pub fn Search.new(sheet: Worksheet) -> Search {
   claim result.fits(sheet)
 
   rows = List.filled_by(sheet.side, row => sheet.pairs.is_busy(row))
+  proof as_many_busy_as_served(sheet.pairs, rows)
   lines = Lines { rows, columns: List.filled(sheet.side, false) }
   Search { lines, freeing: List.filled(sheet.side, sheet.pairs) }
 }

@@ -20,6 +20,8 @@ pub data Lines { rows: List<Bool>, columns: List<Bool> }
 
 pub fn Lines.miss(self, row: Size, column: Size) -> Bool { not @rows[row] and not @columns[column] }
 
+pub spec fn Lines.count(self) -> Int { @rows.count_of(true) + @columns.count_of(true) }
+
 // The original times are never changed. A cell's value is its price, less the "cuts" that have been
 // subtracted from its row and its column so far.
 pub type Worksheet {

@@ -1,7 +1,7 @@
 // Couriers on the left and orders on the right, joined by the zeros and the pairs at one step.
 import icons { Icon }
 import ../rules/board { Board }
-import ../rules/hungarian { Step }
+import ../rules/working { Step }
 import ../rules/effects { effect_of }
 import ../rules/plan { Plan }
 import ../rules/times { Minutes, Pair }

@@ -1,6 +1,6 @@
 // The worksheet at one step, with its zeros, pairs and lines marked.
 import ../rules/board { Board }
-import ../rules/hungarian { Step }
+import ../rules/working { Step }
 import ../rules/times { Pair, Times }
 import ../rules/worksheet { Worksheet }
 import ../words/narration { name_at }

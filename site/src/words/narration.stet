@@ -1,6 +1,6 @@
 // What to say about each step of the method.
 import ../rules/board { Board }
-import ../rules/hungarian { Cover, Step }
+import ../rules/working { Cover, Step }
 import ../rules/worksheet { Worksheet }
 import ./phrases { count_of_m, listed, minutes_text, value_text }
 
