@@ -2,7 +2,7 @@
 import ./hungarian { Solution, read_off, solve, work_through }
 import ./plan { Plan, is_allowed, is_as_good, is_best, total_minutes }
 import ./times { Minutes, Pair, Times }
-import ./working { Working, is_sound }
+import ./working { Working, is_working_of }
 import ./worksheet { Worksheet }
 
 // The plan has the pair, and no plan that also has it is better.
@@ -21,7 +21,11 @@ pub spec fn is_unbeaten_with(times: Times, pair: Pair, plan: Plan) -> Bool {
 pub fn solve_forced(times: Times, pair: Pair, usual: Plan) -> Solution {
   require times.allows(pair.courier, pair.order)
   claim is_best_with(times, pair, result.plan) and result.ends_on_plan()
-  claim is_sound(result.steps)
+
+  // The replay starts from the same table, with the rest of the pair's row and column crossed out.
+  claim result.steps.first() is some(first)
+    and lacks_rivals(times, pair, first.sheet.times)
+    and is_working_of(first.sheet.times, result.steps)
   claim terminates
   claim never panics
 
@@ -65,12 +69,10 @@ spec fn lacks_rivals(times: Times, pair: Pair, narrowed: Times) -> Bool {
 fn break_tie(edit sheet: Worksheet, usual: Plan) -> Bool {
   proved require sheet.is_finished()
   claim sheet.is_finished() and sheet.times == old sheet.times
+  claim sheet.row_cuts == old sheet.row_cuts and sheet.column_cuts == old sheet.column_cuts
+  claim result == (sheet.pairs != old sheet.pairs)
 
-  rows = List.filled_by(
-    sheet.side,
-    row => List.filled_by(sheet.side, column => change_at(sheet, usual, row, column)),
-  )
-  changes = Times { couriers: sheet.side, orders: sheet.side, rows }
+  changes = table_of_changes(sheet, usual)
   closest = solve(changes).plan
   if closest.total(changes) == sheet.pairs.total(changes) { return false }
 
@@ -78,6 +80,21 @@ fn break_tie(edit sheet: Worksheet, usual: Plan) -> Bool {
   prove is_allowed(changes, sheet.pairs)
   sheet.set_pairs(closest)
   true
+}
+
+fn table_of_changes(sheet: Worksheet, usual: Plan) -> Times {
+  claim result.couriers == sheet.side and result.orders == sheet.side
+  claim every row in 0..sheet.side {
+    every column in 0..sheet.side {
+      (result.rows[row][column] is not none) == (sheet.value(row, column) == 0)
+    }
+  }
+
+  rows = List.filled_by(
+    sheet.side,
+    row => List.filled_by(sheet.side, column => change_at(sheet, usual, row, column)),
+  )
+  Times { couriers: sheet.side, orders: sheet.side, rows }
 }
 
 // Returns 1 if this zero gives its order something other than the usual, and none if it isn't a

@@ -2,8 +2,8 @@
 import ./optimal { finished_is_best }
 import ./plan { Plan, is_best }
 import ./search { Search }
-import ./times { Times }
-import ./working { Cover, Step, Working, is_sound }
+import ./times { Pair, Times }
+import ./working { Cover, Step, Working, is_working_of, makes }
 import ./worksheet { Worksheet }
 
 pub data Solution { plan: Plan, steps: List<Step> }
@@ -15,7 +15,7 @@ pub spec fn Solution.ends_on_plan(self) -> Bool {
 
 pub fn solve(times: Times) -> Solution {
   claim is_best(times, result.plan) and result.ends_on_plan()
-  claim is_sound(result.steps)
+  claim is_working_of(times, result.steps)
   claim terminates
   claim never panics
 
@@ -27,10 +27,14 @@ pub fn solve(times: Times) -> Solution {
 
 pub fn work_through(edit sheet: Worksheet, edit working: Working) {
   proved require not sheet.is_finished()
+  proved require working.has_reached(sheet) and working.latest().move is :start
   claim sheet.is_finished() and sheet.times == old sheet.times
+  claim working.has_reached(sheet) and working.latest().move is :pair
 
   subtract_minimums(edit sheet, edit working)
   while not sheet.is_finished() {
+    invariant working.has_reached(sheet) and working.latest().move.leads_to_matching()
+    invariant working.latest().move is :pair or not sheet.is_finished()
     decreases sheet.side - sheet.pairs.served()
 
     add_pair(edit sheet, edit working)
@@ -39,8 +43,9 @@ pub fn work_through(edit sheet: Worksheet, edit working: Working) {
 
 pub fn read_off(sheet: Worksheet, take working: Working) -> Solution {
   proved require sheet.is_finished()
+  proved require working.has_reached(sheet) and working.latest().move is :pair | :break_tie
   claim is_best(sheet.times, result.plan) and result.ends_on_plan()
-  claim is_sound(result.steps)
+  claim is_working_of(sheet.times, result.steps)
 
   working.record(:finish, sheet)
   plan = sheet.real_pairs()
@@ -50,23 +55,53 @@ pub fn read_off(sheet: Worksheet, take working: Working) -> Solution {
 
 fn subtract_minimums(edit sheet: Worksheet, edit working: Working) {
   proved require not sheet.is_finished()
-  claim sheet.times == old sheet.times
+  proved require working.has_reached(sheet) and working.latest().move is :start
+  claim sheet.times == old sheet.times and sheet.pairs == old sheet.pairs
+  claim working.has_reached(sheet) and working.latest().move is :subtract_columns
 
-  for row in 0..sheet.side { sheet.subtract_row_minimum(row) }
+  spec fresh = sheet
+  for row in 0..sheet.side {
+    invariant sheet.times == fresh.times
+      and sheet.pairs == fresh.pairs
+      and sheet.column_cuts == fresh.column_cuts
+    invariant every at in 0..fresh.side {
+      sheet.row_cuts[at] == fresh.row_cuts[at] + if at < row { fresh.row_minimum(at) } else { 0 }
+    }
+
+    prove sheet.row_minimum(row) == fresh.row_minimum(row)
+    sheet.subtract_row_minimum(row)
+  }
+
   working.record(:subtract_rows, sheet)
-  for column in 0..sheet.side { sheet.subtract_column_minimum(column) }
+  spec reduced = sheet
+  for column in 0..sheet.side {
+    invariant sheet.times == reduced.times
+      and sheet.pairs == reduced.pairs
+      and sheet.row_cuts == reduced.row_cuts
+    invariant every at in 0..reduced.side {
+      sheet.column_cuts[at]
+        == reduced.column_cuts[at] + if at < column { reduced.column_minimum(at) } else { 0 }
+    }
+
+    prove sheet.column_minimum(column) == reduced.column_minimum(column)
+    sheet.subtract_column_minimum(column)
+  }
+
   working.record(:subtract_columns, sheet)
 }
 
 // Pairs one more column, and adjusts the table whenever the search runs out of zeros.
 fn add_pair(edit sheet: Worksheet, edit working: Working) {
   proved require not sheet.is_finished()
+  proved require working.has_reached(sheet) and working.latest().move.leads_to_matching()
   claim sheet.times == old sheet.times and sheet.pairs.served() == old sheet.pairs.served() + 1
+  claim working.has_reached(sheet) and working.latest().move is :pair
 
   var search = Search(sheet)
   loop {
     invariant sheet.times == old sheet.times and sheet.pairs == old sheet.pairs
     invariant search.fits(sheet)
+    invariant working.has_reached(sheet) and working.latest().move.leads_to_matching()
     decreases search.lines.columns.count(has_line => not has_line)
 
     smallest = search.smallest_missed(sheet)
@@ -79,11 +114,26 @@ fn add_pair(edit sheet: Worksheet, edit working: Working) {
     }
 
     holder = sheet.pairs.couriers[smallest.order] else {
-      sheet.set_pairs(search.pairs_with(sheet, smallest))
+      pair_up(edit sheet, search, smallest)
       working.record(:pair, sheet)
       return
     }
 
     search.follow(sheet, smallest, holder)
   }
+}
+
+// Takes a zero in a free column, and moves other pairs along to free its row.
+fn pair_up(edit sheet: Worksheet, search: Search, zero: Pair) {
+  proved require search.fits(sheet) and search.is_missed_zero(sheet, zero)
+  proved require not sheet.is_paired(zero.order)
+  claim makes(:pair, old sheet, sheet)
+
+  pairs = search.pairs_with(sheet, zero)
+  prove every column in 0..sheet.side {
+    (pairs.couriers[column] is not none) == (column == zero.order or sheet.is_paired(column))
+  }
+
+  prove pairs.served() == sheet.pairs.served() + 1
+  sheet.set_pairs(pairs)
 }

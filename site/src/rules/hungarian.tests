@@ -18,6 +18,11 @@ test "a table that was worked by hand goes through the same steps" {
   expect solution.plan.total(times) == 3 + 6 + 12
 }
 
+test "a table of one cell still goes through the moves in order" {
+  expect solve(times_of(each("0", "7", "x"))).steps.map(step => step.move)
+    == [:start, :subtract_rows, :subtract_columns, :pair, :finish]
+}
+
 test "one more order is served, however long that takes" {
   expect solve(times_of("0 999 / 999 x")).plan.couriers == [1, 0]
 }

@@ -19,9 +19,17 @@ pub spec fn Search.fits(self, sheet: Worksheet) -> Bool {
       if @lines.rows[row] {
         sheet.pairs.is_busy(row)
       } else {
-        not @freeing[row].is_busy(row) and is_reshuffle(sheet, @lines, @freeing[row])
+        not @freeing[row].is_busy(row)
+          and is_reshuffle(sheet, @lines, @freeing[row])
+          and frees_only(sheet.pairs, @freeing[row], row)
       }
     }
+}
+
+spec fn frees_only(before: Plan, after: Plan, freed: Size) -> Bool {
+  every entry in before.couriers {
+    if entry is some(row) { row == freed or after.is_busy(row) }
+  }
 }
 
 // Only the rows and columns that have been reached are paired differently, and only on zeros.
@@ -82,6 +90,9 @@ fn preference(sheet: Worksheet, cell: Pair) -> (Int, Bool, Bool) {
 // Returns the pairs as they'd be if this zero were one of them.
 pub fn Search.pairs_with(self, sheet: Worksheet, zero: Pair) -> Plan {
   proved require @fits(sheet) and @is_missed_zero(sheet, zero)
+  claim every column, entry in sheet.pairs.couriers {
+    if entry is some(row) { column == zero.order or result.is_busy(row) }
+  }
 
   var pairs = @freeing[zero.courier]
   pairs.assign(zero.courier, zero.order)

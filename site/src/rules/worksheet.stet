@@ -87,9 +87,26 @@ pub spec fn Worksheet.is_on_zeros(self, pairs: Plan) -> Bool {
   }
 }
 
+pub spec fn Worksheet.row_minimum(self, row: Size) -> Int {
+  require row < @side
+  claim every column in 0..@side { result <= @value(row, column) }
+  claim any column in 0..@side { result == @value(row, column) }
+
+  range_list(0, @side).map(column => @value(row, column)).min() else 0
+}
+
+pub spec fn Worksheet.column_minimum(self, column: Size) -> Int {
+  require column < @side
+  claim every row in 0..@side { result <= @value(row, column) }
+  claim any row in 0..@side { result == @value(row, column) }
+
+  range_list(0, @side).map(row => @value(row, column)).min() else 0
+}
+
 pub fn Worksheet.subtract_row_minimum(edit self, row: Size) {
   proved require row < @side and not @is_finished()
   claim identical(self, Worksheet { ..old self, row_cuts: @row_cuts })
+  claim @row_cuts == old @row_cuts.with_item_at(row, @row_cuts[row] + @row_minimum(row))
   claim any column in 0..@side { @value(row, column) == 0 }
 
   @row_cuts[row] += smallest(List.filled_by(@side, column => @value(row, column)))
@@ -98,6 +115,8 @@ pub fn Worksheet.subtract_row_minimum(edit self, row: Size) {
 pub fn Worksheet.subtract_column_minimum(edit self, column: Size) {
   proved require column < @side and not @is_finished()
   claim identical(self, Worksheet { ..old self, column_cuts: @column_cuts })
+  claim @column_cuts
+    == old @column_cuts.with_item_at(column, @column_cuts[column] + @column_minimum(column))
   claim any row in 0..@side { @value(row, column) == 0 }
 
   @column_cuts[column] += smallest(List.filled_by(@side, row => @value(row, column)))
