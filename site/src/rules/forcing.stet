@@ -21,6 +21,7 @@ pub spec fn is_unbeaten_with(times: Times, pair: Pair, plan: Plan) -> Bool {
 pub fn solve_forced(times: Times, pair: Pair, usual: Plan) -> Solution {
   require times.allows(pair.courier, pair.order)
   claim is_best_with(times, pair, result.plan) and result.ends_on_plan()
+  claim result.plan.couriers[pair.order] == pair.courier
 
   // The replay starts from the same table, with the rest of the pair's row and column crossed out.
   claim result.steps.first() is some(first)
@@ -58,8 +59,10 @@ spec fn lacks_rivals(times: Times, pair: Pair, narrowed: Times) -> Bool {
     and narrowed.orders == times.orders
     and every courier in 0..times.couriers {
       every order in 0..times.orders {
-        narrowed.rows[courier][order]
-          == if is_rival(pair, courier, order) { none } else { times.rows[courier][order] }
+        narrowed.rows[courier][order] == match (courier == pair.courier, order == pair.order) {
+          (true, false) | (false, true) => none
+          else => times.rows[courier][order]
+        }
       }
     }
 }

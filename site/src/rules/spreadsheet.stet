@@ -1,7 +1,7 @@
 // Reads a board from cells that were copied from a spreadsheet, or from CSV.
 import csv
 import unicode
-import ./board { Board, Refusal, Side, read_cell }
+import ./board { Board, Cell, Refusal, Side, read_cell }
 import ./times { Pair }
 
 type Row = List<Text>
@@ -60,6 +60,12 @@ fn has_text(row: Row) -> Bool {
 }
 
 fn has_names(lines: [Row]) -> Bool {
+  claim if lines.first_where(has_text) is some(row) {
+    result == every cell: Cell {
+      if cell.is_written_as(row[0]) { cell == Cell {} }
+    }
+  }
+
   corner = lines.first_where(has_text)?.first() else return false
   (read_cell(corner).is_blank()) catch _ { true }
 }

@@ -25,6 +25,9 @@ pub fn Times.from_rows(take rows: List<List<Minutes?>>) -> Times? {
 
 // Returns none for a pairing that's crossed out, or that isn't in the table at all.
 pub fn Times.minutes(self, courier: Size, order: Size) -> Minutes? {
+  claim result
+    == if @rows.get(courier) is some(row) and row.get(order) is some(cell) { cell } else { none }
+
   if courier < @couriers and order < @orders { @rows[courier][order] } else { none }
 }
 

@@ -18,7 +18,12 @@ pub fn price(times: Times, row: Size, column: Size) -> Int {
 // Which rows and columns have a line through them.
 pub data Lines { rows: List<Bool>, columns: List<Bool> }
 
-pub fn Lines.miss(self, row: Size, column: Size) -> Bool { not @rows[row] and not @columns[column] }
+pub fn Lines.miss(self, row: Size, column: Size) -> Bool {
+  require row < @rows.size and column < @columns.size
+  claim never panics
+
+  not @rows[row] and not @columns[column]
+}
 
 pub spec fn Lines.count(self) -> Int { @rows.count_of(true) + @columns.count_of(true) }
 
@@ -56,6 +61,9 @@ pub fn Worksheet.new(times: Times) -> Worksheet {
 }
 
 pub fn Worksheet.value(self, row: Size, column: Size) -> Int {
+  require row < @side and column < @side
+  claim never panics
+
   price(@times, row, column) - @row_cuts[row] - @column_cuts[column]
 }
 
@@ -77,7 +85,12 @@ pub fn Worksheet.zeros(self) -> List<Pair> {
   @cells().filter(cell => @value(cell.courier, cell.order) == 0)
 }
 
-pub fn Worksheet.is_paired(self, column: Size) -> Bool { @pairs.couriers[column] is not none }
+pub fn Worksheet.is_paired(self, column: Size) -> Bool {
+  require column < @side
+  claim never panics
+
+  @pairs.couriers[column] is not none
+}
 
 pub fn Worksheet.is_finished(self) -> Bool { @pairs.couriers.all(row => row is not none) }
 
