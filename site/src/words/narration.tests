@@ -1,6 +1,9 @@
 import ../rules/examples { Example }
+import ../rules/forcing { solve_forced }
 import ../rules/helpers { SmallCount, random_times }
 import ../rules/hungarian { solve }
+import ../rules/spreadsheet { read_board }
+import ../rules/times { Pair }
 
 fn story(board: Board) -> List<Narration> {
   steps = solve(board.times()).steps
@@ -25,6 +28,8 @@ test "the dinner rush is told from start to finish" {
     "Read the total from the original table",
   ]
   expect told[5].detail.contains("So Ben takes Priya, while Ana moves to Sam")
+  expect told[5].detail.ends_with("That makes 3 of 5 pairs.")
+  expect told[6].detail.ends_with("can't give 5 pairs. The smallest number left uncovered is 2.")
   expect told[10].detail.ends_with("a new zero opens between Eli and Quinn.")
   expect told[12].detail.ends_with("9 + 15 + 8 + 11 + 8 = 51 minutes. Every order is served.")
 }
@@ -50,3 +55,58 @@ test "room is only made for a courier with no zero in a free column" (
     }
   }
 }
+
+test "a match names every pair that's new, and no other" (seed: u32) {
+  steps = solve(random_times(each(5, 12), each(6, 12), seed)).steps
+  for index, step in steps {
+    if step.move is not :pair { continue }
+    before = steps[index - 1].sheet
+    fresh = step.sheet.pairs.list().filter(it => not before.pairs.has(it))
+    expect chain_of_moves(before, step.sheet).sorted()
+      == fresh.map(it => (it.courier, it.order)).sorted()
+  }
+}
+
+test "a tie is only said to be broken if fewer customers' couriers then change" {
+  var ties = 0
+  for seed in 0..300 {
+    times = random_times(5, 5, u32(seed))
+    if not times.allows(1, 0) { continue }
+    usual = solve(times).plan
+    steps = solve_forced(times, Pair { courier: 1, order: 0 }, usual).steps
+    index = steps.find_where(step => step.move is :break_tie) else continue
+    changes = steps[index - 1..index + 1].map(step => {
+      List
+        .filled_by(5, order => order)
+        .count(order => step.sheet.real_courier(order) != usual.couriers[order])
+    })
+
+    expect changes[1] < changes[0]
+    ties += 1
+  }
+
+  expect ties > 0
+}
+
+test "the first step mentions a forced pairing, M and stand-ins just when there are some" {
+  aim = "The aim is one cell in each row and each column, with the lowest sum."
+  price = "A crossed-out cell counts as M, which is more than any real total."
+  var board = read_board(",Ida,Jon\nKit,1,2\nLou,3,4")
+  expect start(board).detail == aim
+  expect start(read_board("1,x\n3,4")).detail == "{aim} {price}"
+  expect start(read_board(each("1,2", "1\n2"))).detail
+    == "{aim} Stand-ins make the table square, and whoever gets one is left over."
+  board.force(Pair { courier: 0, order: 1 })
+  expect start(board).detail
+    == "{aim} Kit has to take Jon, so the rest of that row and column are crossed out. {price}"
+}
+
+// Returns whether the rows, and then the columns, are said to need nothing subtracted.
+fn needs_nothing(csv: Str) -> List<Bool> {
+  story(read_board(csv))[1..3].map(step => step.detail.ends_with("there's nothing to subtract."))
+}
+
+expect needs_nothing("0,2\n0,3") == [true, false] and needs_nothing("1,2\n4,3") == [false, true]
+
+expect story(read_board("7")).last()?.detail
+  == "The zeros only chose the pairs. Their real times come to 7 minutes. Every order is served."

@@ -1,0 +1,121 @@
+// The edits are proved in rules/. This tests that each control makes the right one.
+import random
+import test_tabs { BrowserTab, css, open_tab }
+import ./helpers { enter }
+
+with test_tabs
+
+// A row or a column, which wraps round if the table has fewer.
+type Place = Size
+
+type Edit =
+  | type_in(Place, Place, Int)
+  | cross_out(Place, Place)
+  | add(Side)
+  | remove(Side, Place)
+  | reload
+
+// The model finds a cell by its people's names, so nothing in it can shift.
+data Model { names: List<List<Text>>, entries: Map<Text, Text> = Map() }
+
+fn Model.name(self, side: Side, place: Place) -> Text {
+  names = @names[Int(side)]
+  names[place % names.size]
+}
+
+fn Model.label(self, row: Place, column: Place) -> Text {
+  "{@name(:couriers, row)} to {@name(:orders, column)}"
+}
+
+fn paste_table(tab: BrowserTab) -> Model {
+  tab.paste("Ana to Priya", ",Ida,Jon,Kit\nLou,11,12,13\nMax,21,22,23")
+  tab.click("Replace the table")
+  var model = Model { names: [["Lou", "Max"], ["Ida", "Jon", "Kit"]] }
+  for row, courier in ["Lou", "Max"] {
+    for column, customer in ["Ida", "Jon", "Kit"] {
+      model.entries["{courier} to {customer}"] = "{row + 1}{column + 1}"
+    }
+  }
+
+  model
+}
+
+// Makes the edit on the page and in the model. `fresh` is a name that nobody has had.
+fn apply(tab: BrowserTab, edit model: Model, change: Edit, fresh: Str) {
+  match change {
+    :type_in(row, column, minutes) => {
+      label = model.label(row, column)
+      enter(tab, label, "{minutes}")
+      model.entries[label] = "{minutes}"
+    }
+    :cross_out(row, column) => {
+      label = model.label(row, column)
+      if model.entries.get(label) == "✕" { return }
+      tab.click("Cross out")
+      tab.click("Cross out {label}")
+      tab.click("Type minutes")
+      model.entries[label] = "✕"
+    }
+    :add(side) => {
+      model.names[Int(side)].push(fresh)
+      tab.click("Add {side.noun}")
+      enter(tab, "Name of {side.noun} {model.names[Int(side)].size}", fresh)
+    }
+    :remove(side, place) => {
+      if model.names[Int(side)].size == 1 { return }
+      name = model.name(side, place)
+      tab.click("Remove {side.noun} {name}")
+      model.names[Int(side)].retain(other => other != name)
+    }
+    :reload => tab.reload()
+  }
+}
+
+fn expect_shown(tab: BrowserTab, model: Model) {
+  var solved = List<Text>()
+  for courier in model.names[0] {
+    for customer in model.names[1] {
+      label = "{courier} to {customer}"
+      expect tab.value(label) == (model.entries.get(label) else "")
+      solved.push(model.entries.get(label) else "✕")
+    }
+  }
+
+  // This table is drawn from the times that the rules are given.
+  expect tab.texts(css("#nearest .matrix .cell")) == solved
+  expect tab.texts(css("#nearest .matrix th")) == model.names[1] + model.names[0]
+}
+
+fn try_edits(edits: [Edit]) {
+  tab = open_tab("/")
+  var model = paste_table(tab)
+  expect_shown(tab, model)
+  for index, change in edits {
+    apply(tab, edit model, change, "New {index}")
+    expect_shown(tab, model)
+  }
+}
+
+test "each time stays with its people through every kind of edit" {
+  try_edits([
+    :add(:couriers), :type_in(2, 1, 7), :cross_out(0, 2), :add(:orders), :remove(:orders, 0),
+    :reload, :remove(:couriers, 1),
+  ])
+}
+
+test "each time stays with its people through a run of random edits" {
+  set_time_limit(120s)
+  var rng = random.new(each(1, 2, 3, 4)), edits = List<Edit>()
+  for _ in 0..15 {
+    (row, column, side) = (Size(rng.below(6)), Size(rng.below(6)), Side.all[rng.below(2)])
+    edits.push(match rng.below(5) {
+      0 => :type_in(row, column, rng.below(1000))
+      1 => :cross_out(row, column)
+      2 => :add(side)
+      3 => :remove(side, row)
+      else => :reload
+    })
+  }
+
+  try_edits(edits)
+}
