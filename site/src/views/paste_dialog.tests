@@ -23,6 +23,14 @@ test "cells that are pasted into the table open the dialog, and Cancel changes n
   expect tab.value("Ben to Priya") == "9" and tab.is_disabled("Undo")
 }
 
+test "a single cell that's pasted leaves the rest of the table alone" {
+  tab = open_tab("/")
+  tab.type("Dev to Tom", "")
+  tab.paste("Dev to Tom", "7\n")
+  tab.press("enter")
+  expect summary(tab) == "5 of 5 served in 50 minutes"
+}
+
 test "the largest table is solved" {
   // Each time is its row's number times its column's, so the best plan is the rising diagonal.
   rows =

@@ -1,4 +1,4 @@
-import test_tabs { css, open_tab, wait }
+import test_tabs { css, open_tab, role, wait }
 import ./helpers { enter, open_example, summary }
 
 with test_tabs
@@ -73,4 +73,24 @@ test "a tie elsewhere in the table isn't blamed on the forced pairing" {
   tab.click("Total")
   tab.click("Back")
   expect tab.is_visible("Break a tie")
+}
+
+// The courier's row and the order's column differ here, so that a swap of the two would show.
+test "a pairing off the diagonal is forced, and marked wherever it's shown" {
+  tab = open_tab("/")
+  tab.paste("Ana to Priya", ",Ida,Jon,Kit\nLou,5,4,30\nMax,20,6,40")
+  tab.click("Replace the table")
+  tab.click(role(:tab, "Jon"))
+  tab.click(each("Force it and replay", "Force Lou to Jon"))
+  expect tab.texts(css(".notice p"))
+    == ["Forced: Lou to Jon. That adds 13 minutes. Ida waits longer."]
+  expect tab.texts(css("#force .picked")) == ["4 +13 min"]
+  expect tab.texts(css("#worksheet .value")) == ["✕", "4", "✕", "20", "✕", "40", "0", "0", "0"]
+  expect tab.texts(css("#worksheet .forced .value")) == ["4"]
+
+  tab.click("Total")
+  expect tab.attribute(css("path.forced"), "d") == "M0 50 C45 50 55 150 100 150"
+  expect tab.texts(css("#drawing .worse")) == ["20 min (+15)", "not served"]
+  expect tab.texts(css("#force .badge.danger")) == ["15 min longer"]
+  expect tab.texts(css("#force .badge.success")) == ["2 min sooner"]
 }
