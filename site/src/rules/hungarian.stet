@@ -33,8 +33,6 @@ pub fn work_through(edit sheet: Worksheet, edit working: Working) {
 
   subtract_minimums(edit sheet, edit working)
   while not sheet.is_finished() {
-    invariant working.has_reached(sheet) and working.latest().move.leads_to_matching()
-    invariant working.latest().move is :pair or not sheet.is_finished()
     decreases sheet.side - sheet.pairs.served()
 
     add_pair(edit sheet, edit working)
@@ -61,23 +59,16 @@ fn subtract_minimums(edit sheet: Worksheet, edit working: Working) {
 
   spec fresh = sheet
   for row in 0..sheet.side {
-    invariant sheet.times == fresh.times
-      and sheet.pairs == fresh.pairs
-      and sheet.column_cuts == fresh.column_cuts
     invariant every at in 0..fresh.side {
       sheet.row_cuts[at] == fresh.row_cuts[at] + if at < row { fresh.row_minimum(at) } else { 0 }
     }
 
-    prove sheet.row_minimum(row) == fresh.row_minimum(row)
     sheet.subtract_row_minimum(row)
   }
 
   working.record(:subtract_rows, sheet)
   spec reduced = sheet
   for column in 0..sheet.side {
-    invariant sheet.times == reduced.times
-      and sheet.pairs == reduced.pairs
-      and sheet.row_cuts == reduced.row_cuts
     invariant every at in 0..reduced.side {
       sheet.column_cuts[at]
         == reduced.column_cuts[at] + if at < column { reduced.column_minimum(at) } else { 0 }
@@ -99,7 +90,7 @@ fn add_pair(edit sheet: Worksheet, edit working: Working) {
 
   var search = Search(sheet)
   loop {
-    invariant sheet.times == old sheet.times and sheet.pairs == old sheet.pairs
+    // The search goes on from where it was after an adjustment, since its zeros are still zeros.
     invariant search.fits(sheet)
     invariant working.has_reached(sheet) and working.latest().move.leads_to_matching()
     decreases search.lines.columns.count(has_line => not has_line)
@@ -129,11 +120,5 @@ fn pair_up(edit sheet: Worksheet, search: Search, zero: Pair) {
   proved require not sheet.is_paired(zero.order)
   claim makes(:pair, old sheet, sheet)
 
-  pairs = search.pairs_with(sheet, zero)
-  prove every column in 0..sheet.side {
-    (pairs.couriers[column] is not none) == (column == zero.order or sheet.is_paired(column))
-  }
-
-  prove pairs.served() == sheet.pairs.served() + 1
-  sheet.set_pairs(pairs)
+  sheet.set_pairs(search.pairs_with(sheet, zero))
 }

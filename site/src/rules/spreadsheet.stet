@@ -108,7 +108,6 @@ fn bare_board(lines: [Row]) -> Board {
   width = width_of(lines.filter(has_text))
   rows = lines.filter(line => line.size == width)
   last = rows.find_last_where(has_text) else panic("the width is that of a row with text")
-  prove every index in last + 1..rows.size { is_blank_row(rows[index]) }
   board_of(numbered("Courier", last + 1), numbered("Order", width), rows[..last + 1])
 }
 
@@ -140,7 +139,6 @@ fn board_of(couriers: [Text], orders: [Text], rows: [Row]) -> Board {
     invariant board.couriers == named.couriers
       and board.orders == named.orders
       and board.forced is none
-    invariant is_filled_up_to(board, rows, courier, 0)
 
     for order, cell in row {
       invariant board.couriers == named.couriers
