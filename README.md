@@ -26,41 +26,71 @@ Every change to the table can be undone, until the page is reloaded or another t
 - **Nearest-first** takes the orders from left to right, and gives each the nearest free courier. A
   tie goes to the courier who's listed first.
 - A table has 1 to 12 couriers and 1 to 12 orders, and a time is 0 to 999 whole minutes. Anything else
-  is refused with the reason, and so is a blank or repeated name.
+  is refused with the reason, and so is a blank or repeated name. Names are compared exactly, apart
+  from spaces around them, so "Sam" and "sam" are two people.
+- A saved table that breaks these rules is set aside, and the page opens on its first example. A name
+  of only zero-width characters still loads, since the page used to accept one.
 - A blank cell counts as crossed out. Crossing out the forced pairing releases it.
 - If several plans are equally good, the page shows one. If sending the nearest courier would have
   been just as good, the customer's answer says that it's a tie.
 - In the working, a crossed-out cell is priced at M, a million minutes, and stand-ins make the table
   square. A pair on either is drawn dashed, only holds a place, and is never part of the answer.
 - A pasted table's first row and column are names, unless its very first cell is a time or a cross.
+  Blank rows don't count for that. In a grid with no names, a blank row above the last filled one is a
+  courier with no times, if it's as wide as the grid. Other blank rows are skipped.
 
 ## The rules, and what's proved
 
-These are proved for every table that the page accepts.
+These are proved for every table that the page accepts. The claims are in site/src/rules, apart from
+those of `explain` and `losers`, which are in site/src/words.
 
-| Rule | Claimed in site/src/rules |
+| The plans | Claimed by |
 |-|-|
-| No courier gets two orders, in any plan. | `Plan` in plan.stet |
+| No courier gets two orders, in any plan. | `Plan` |
 | No crossed-out pairing is used by the best plan, a forced plan or nearest-first. | `Board.times`, `solve`, `solve_forced`, `nearest_first` |
 | The best plan serves as many orders as any plan could, at the lowest total for that many. | `solve`, by the argument in optimal.stet |
+| In the best plan, nobody waits longer or goes without while a nearer courier is idle. | `nearer_courier_is_busy` |
 | A plan's total is the sum of its cells in the table of times, and not in the adjusted one. | `Plan.total` |
 | A forced plan has the forced pairing, and no plan that also has it is better. | `solve_forced` |
-| The method always finishes without a panic, and its last step holds the plan that it gives. | `solve`, `solve_forced` |
+| Nearest-first gives each order the nearest courier that no earlier order took, and in a tie, the one who's listed first. | `nearest_first` |
+
+| The replay | Claimed by |
+|-|-|
+| It starts from the table's own minutes, with no pairs. For a forced pairing, just the rest of its row and column are crossed out first. | `solve`, `solve_forced` |
+| The moves come in the textbook's order, and each changes the numbers exactly as it's named. A match adds one pair and leaves nobody without who had one. Only a match or a tie-break changes the pairs. | `Working`, `solve`, `solve_forced` |
+| When lines are drawn, they cover every zero, with one line for each pair. The adjustment that follows is by the smallest number that those lines miss. | the same, by `Cover.is_true_of` |
 | At every step, no cell is negative and every pair is on a zero. | `Worksheet` |
-| Nearest-first only passes over a nearer courier if an earlier order took them. | `nearest_first` |
-| A customer is counted as passed over just when someone nearer could have come. The alternative that's tried sends a nearest courier, and is the best plan that sends that one. | `reason_for` |
+| The method always finishes without a panic, and its last step holds the plan that it gives. | `solve`, `solve_forced` |
 
-The rest is only tested:
+| A customer's answer | Claimed by |
+|-|-|
+| A customer is counted as passed over just when someone nearer could have come. The alternative sends a nearest courier, and no plan that sends any of the nearest is better. | `reason_for` |
+| The orders lost and the minutes added are exactly the differences between the two plans. | `loss_of`, `what_if` |
+| An answer lists each customer whose courier would change, once, and nobody else. Each has the right new courier and the right change of wait. | `explain`, `effect_of` |
+| Those who are found to wait longer, or to be no longer served, are exactly those who would. | `losers` |
 
-- All that the page draws and says, and that it passes the right table to the rules. Page tests read
-  back the cells, lines, drawings, bars, totals and sentences, and compare them with worked answers.
-- That the covering lines cover every zero, with one line for each pair.
-- How ties are broken: a forced plan changes as few customers' couriers as it can, and of two nearest
-  couriers, the one who's easier to spare is tried.
-- The differences between two plans, such as "adds 12 minutes" and who waits longer.
-- Reading what's typed or pasted, editing, saving, Undo and playback.
+| The analyst's table | Claimed by |
+|-|-|
+| No name is empty or has spaces around it, and no two couriers or two orders share one. The forced pairing is never crossed out. | `Board` |
+| A cell takes whole minutes from 0 to 999, a cross or nothing, and refuses all else. | `read_cell`, `Board.type_in` |
+| Typing or crossing out changes just that cell. Adding, removing, renaming or forcing leaves every other time with its own courier and order. A refused edit changes nothing. | `Board`'s methods |
+| If a paste is accepted, each time is with the names in its own row and column, or in a bare grid, with their numbers. No time is left out. | `read_board` |
+
+### Where the proofs stop
+
+They're about values, and not about what's on the screen. These are only tested:
+
+- **All that the page draws and says,** including putting the proved figures into sentences, and that
+  it passes the right table, plan and cell to the rules. Page tests read back the cells, lines,
+  drawings, bars, totals and sentences, and compare them with worked answers. The table's controls
+  are compared with a plain model, and whole answers with ones written from trying every plan.
+- **That a forced plan changes as few customers' couriers as it can,** when several are equally good.
+- **Splitting pasted text into cells,** and that a good paste is accepted.
+- Which customer the page opens on, and saving, Undo and playback.
 
 The method is also tested against trying every plan, on random tables of up to 6 by 6.
+
+One thing is checked at run time: a saved table is tested against `Board`'s rules as it's loaded.
 
 ## The code
 
