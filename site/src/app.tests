@@ -1,6 +1,6 @@
 import test_tabs { css, open_tab }
 import ./rules/examples { Example }
-import ./views/helpers { open_example, summary }
+import ./views/helpers { enter, open_example, summary }
 
 with test_tabs
 
@@ -19,6 +19,21 @@ test "keys undo and redo" {
   expect summary(tab) == "5 of 5 served in 51 minutes"
   tab.press("ctrl+shift+z")
   expect summary(tab) == "4 of 4 served in 33 minutes"
+}
+
+test "the key for Undo takes back an entry, though the focus is still in the table" {
+  tab = open_tab("/")
+  enter(tab, "Ben to Priya", "3")
+  tab.press("ctrl+z")
+  expect tab.value("Ben to Priya") == "9" and summary(tab) == "5 of 5 served in 51 minutes"
+}
+
+test "the key for Undo doesn't give one courier's old time to another" {
+  tab = open_tab("/")
+  enter(tab, "Cleo to Priya", "6")
+  tab.click("Remove courier Ana")
+  tab.press_in("Eli to Quinn", "ctrl+z")
+  expect tab.value("Dev to Priya") == "6" and tab.value("Name of courier 1") == "Ana"
 }
 
 test "clicking and typing at random breaks nothing" {
