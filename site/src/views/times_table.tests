@@ -103,19 +103,63 @@ test "each time stays with its people through every kind of edit" {
   ])
 }
 
+// Draws from the first few kinds of edit.
+fn random_edit(edit rng: random.Rng, kinds: Int = 5) -> Edit {
+  (row, column, side) = (Size(rng.below(6)), Size(rng.below(6)), Side.all[rng.below(2)])
+  match rng.below(kinds) {
+    0 => :type_in(row, column, rng.below(1000))
+    1 => :cross_out(row, column)
+    2 => :add(side)
+    3 => :remove(side, row)
+    else => :reload
+  }
+}
+
 test "each time stays with its people through a run of random edits" {
   set_time_limit(120s)
-  var rng = random.new(each(1, 2, 3, 4)), edits = List<Edit>()
-  for _ in 0..15 {
-    (row, column, side) = (Size(rng.below(6)), Size(rng.below(6)), Side.all[rng.below(2)])
-    edits.push(match rng.below(5) {
-      0 => :type_in(row, column, rng.below(1000))
-      1 => :cross_out(row, column)
-      2 => :add(side)
-      3 => :remove(side, row)
-      else => :reload
-    })
+  var rng = random.new(each(1, 2, 3, 4))
+  try_edits(List.filled_by(15, _ => random_edit(edit rng)))
+}
+
+// One edit, and how many presses take it back. Adding someone takes two, since they're named too.
+data Change { before: Model, after: Model, presses: Int }
+
+test "from any field, the keys for Undo and Redo go back and forth through every edit" {
+  set_time_limit(3m)
+  var rng = random.new(each(1, 2)), changes = List<Change>()
+  tab = open_tab("/")
+  var model = paste_table(tab)
+  for index in 0..8 {
+    (before, chosen) = (copy model, random_edit(edit rng, kinds: 4))
+    apply(tab, edit model, chosen, "New {index}")
+    if model == before { continue }
+    changes.push(Change { before, after: model, presses: if chosen is :add(_) { 2 } else { 1 } })
   }
 
-  try_edits(edits)
+  for change in changes.reversed() {
+    for _ in 0..change.presses { tab.press_in(random_field(edit rng), "ctrl+z") }
+    expect_shown(tab, change.before)
+  }
+
+  for change in changes {
+    for _ in 0..change.presses { tab.press_in(random_field(edit rng), "ctrl+shift+z") }
+    expect_shown(tab, change.after)
+  }
+}
+
+fn random_field(edit rng: random.Rng) -> Text {
+  css(["#name-couriers-0", "#name-orders-0", "#time-0-0"][rng.below(3)])
+}
+
+test "the key for Undo drops an unfinished entry first, and nothing else" {
+  (field, was) = each(("Dev to Tom", "8"), ("Ben to Sam", "✕"), ("Name of order 2", "Quinn"))
+  tab = open_tab("/")
+  enter(tab, "Ben to Priya", "3")
+  tab.type(field, "77")
+  tab.press("ctrl+z")
+  expect tab.value(field) == was and tab.value("Ben to Priya") == "3"
+  tab.press("tab")
+  expect tab.value(field) == was
+  tab.press("ctrl+z")
+  expect tab.value("Ben to Priya") == "9" and tab.is_disabled("Undo")
 }
