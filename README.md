@@ -19,7 +19,8 @@ written in Stet, whose pages are experimental, and has only been tried in Chromi
 3. **Force one pairing,** and replay to see who waits longer. Each cell shows what it would cost.
 4. **Compare with nearest-first dispatch,** customer by customer.
 
-Every change to the table can be undone, until the page is reloaded or another tab changes it.
+Every change to the table can be undone, by the button or `Ctrl+Z`, until the page is reloaded or
+another tab changes it. If an entry is unfinished, the key drops that first.
 
 ## What the brief left open
 

@@ -2,6 +2,7 @@
 import browser
 import icons { Icon }
 import extra/data_table/cells
+import widgets/shortcuts
 import ../desk
 import ../rules/board { Cell, Side }
 import ../rules/times { Pair }
@@ -53,13 +54,11 @@ pub view TimesTable(is_crossing: Bool) {
 pub fn focus_name(side: Side, index: Size) { Window.focus("name-{side.name}-{index}") }
 
 view NameField(side: Side, index: Size, name: Str) {
-  <input
+  <Field
     id="name-{side.name}-{index}"
     aria-label="Name of {side.noun} {index + 1}"
-    autocomplete="off"
-    value={name}
-    on.focus={select_all(event.handle)}
-    on.change={desk.change(board => board.rename(side, index, value))}
+    text={name}
+    on.entry={desk.change(board => board.rename(side, index, value))}
   />
 }
 
@@ -86,15 +85,13 @@ view TimeCell(pair: Pair, cell: Cell, label: Str, is_crossing: Bool) {
         {cell_text(cell)}
       </button>
     } else {
-      <input
+      <Field
         id="time-{pair.courier}-{pair.order}"
         aria-label={label}
         inputmode="numeric"
-        autocomplete="off"
         placeholder="min"
-        value={cell_text(cell)}
-        on.focus={select_all(event.handle)}
-        on.change={desk.change(board => board.type_in(pair, value))}
+        text={cell_text(cell)}
+        on.entry={desk.change(board => board.type_in(pair, value))}
         on.keydown={move_focus(pair, event)}
       />
     }
@@ -106,9 +103,43 @@ fn cell_text(cell: Cell) -> Text {
   if cell.minutes is some(minutes) { "{minutes}" } else { "" }
 }
 
-// As in a spreadsheet, typing in a cell replaces what was there.
-fn select_all(handle: EventHandle) {
-  if browser.event_of(handle)?.target?.as<HTMLInputElement>() is some(field) { field.select() }
+// A name or a time. As in a spreadsheet, typing replaces what was there.
+view Field(text: Str, on.entry: Text, ...input) {
+  <input
+    autocomplete="off"
+    value={text}
+    on.focus={if field_of(event.handle) is some(field) { field.select() }}
+    on.change={on.entry(value)}
+    on.keydown={undo_or_redo(event, text)}
+    on.beforeinput={
+      if event.input_type is "historyUndo" | "historyRedo" { event.prevent_default() }
+    }
+    ...
+  />
+}
+
+fn field_of(handle: EventHandle) -> HTMLInputElement? {
+  browser.event_of(handle)?.target?.as<HTMLInputElement>()
+}
+
+// The browser's own undo is kept out, since it goes by a field and not by whose time is in it now.
+// An unfinished entry is the latest change, so it's the first to go.
+fn undo_or_redo(press: KeyEvent, saved_text: Str) {
+  keys = shortcuts.keys_of(press) else return
+  if keys is not "mod+z" | "mod+shift+z" { return }
+  press.prevent_default()
+
+  // A pasted name may have line breaks, which a field leaves out.
+  finished = saved_text.replace("\r", "").replace("\n", "")
+  if field_of(press.handle) is some(field) and field.value != finished {
+    if press.shift { return }
+    field.value = finished
+    field.select()
+  } else if press.shift {
+    desk.redo_change()
+  } else {
+    desk.undo_change()
+  }
 }
 
 // The arrows and Enter move among the cells.

@@ -163,3 +163,11 @@ test "the key for Undo drops an unfinished entry first, and nothing else" {
   tab.press("ctrl+z")
   expect tab.value("Ben to Priya") == "9" and tab.is_disabled("Undo")
 }
+
+test "a name with a line break isn't mistaken for an unfinished entry" {
+  tab = open_tab("/")
+  tab.paste("Ana to Priya", "\t\"Ida\nFlat 2\"\nLou\t11")
+  tab.click("Replace the table")
+  tab.press_in("Name of order 1", "ctrl+z")
+  expect tab.value("Name of order 1") == "Priya"
+}
