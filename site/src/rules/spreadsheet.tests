@@ -68,4 +68,8 @@ test "a table that can't be used is refused with the reason" {
   expect problem_with("1\n".repeat(13)) == "The table has room for 12 couriers."
 }
 
+test "a mistyped first time doesn't turn a bare grid's first row and column into names" {
+  expect problem_with("7.5\t8\t3\n6\t9\t4").starts_with("Courier 1 to Order 1: “7.5” isn't a time.")
+}
+
 test "no text makes it panic" (text: Text) { _ = problem_with(text) }
