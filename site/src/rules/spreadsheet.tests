@@ -48,7 +48,8 @@ test "any table that's allowed is read back as it was written" (
 }
 
 test "order numbers can be names" {
-  expect read_board("Courier,101,102\n7,4,5").orders == ["101", "102"]
+  corner = each("Courier", "", "2027-01-08", "18:30")
+  expect read_board("{corner},101,102\n7,4,5").orders == ["101", "102"]
 }
 
 fn problem_with(text: Str) -> Text {
@@ -70,6 +71,20 @@ test "a table that can't be used is refused with the reason" {
 
 test "a mistyped first time doesn't turn a bare grid's first row and column into names" {
   expect problem_with("7.5\t8\t3\n6\t9\t4").starts_with("Courier 1 to Order 1: “7.5” isn't a time.")
+}
+
+test "a number that isn't a time is refused wherever it is in a bare grid" (seed: u32) {
+  number = each("7.5", " 7,5 ", "1000", "-3", "1,200")
+  (couriers, orders) = each((1, 1), (1, 3), (3, 1), (2, 2), (3, 4))
+  lines = csv_of(random_times(couriers, orders, seed)).lines()
+  for courier in 0..couriers {
+    for order in 0..orders {
+      var cells: List<Row> = lines.map(line => line.split(',').list().map(cell => "{cell}"))
+      cells[courier][order] = "\"{number}\""
+      expect problem_with(cells.map(row => row.join("\t")).join("\n"))
+        .starts_with("Courier {courier + 1} to Order {order + 1}: “{number.trim()}” isn't a time.")
+    }
+  }
 }
 
 test "no text makes it panic" (text: Text) { _ = problem_with(text) }
