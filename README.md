@@ -36,7 +36,7 @@ another tab changes it. If an entry is unfinished, the key drops that first.
   been just as good, the customer's answer says that it's a tie.
 - In the working, a crossed-out cell is priced at M, a million minutes, and stand-ins make the table
   square. A pair on either is drawn dashed, only holds a place, and is never part of the answer.
-- A pasted table's first row and column are names, unless its very first cell is a time or a cross.
+- A pasted table's first row and column are names, unless its very first cell is a number or a cross.
   Blank rows don't count for that. In a grid with no names, a blank row above the last filled one is a
   courier with no times, if it's as wide as the grid. Other blank rows are skipped.
 

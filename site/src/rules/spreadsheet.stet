@@ -6,7 +6,7 @@ import ./times { Pair }
 
 type Row = List<Text>
 
-// The first row and column hold names, unless the very first cell is a time or a cross.
+// The first row and column hold names, unless the very first cell is a number or a cross.
 pub fn read_board(text: Str) -> Board {
   claim if succeeds and read_lines(text) returns pasted {
     result.forced is none
@@ -61,14 +61,19 @@ fn has_text(row: Row) -> Bool {
 
 fn has_names(lines: [Row]) -> Bool {
   claim if lines.first_where(has_text) is some(row) {
-    result == every cell: Cell {
-      if cell.is_written_as(row[0]) { cell == Cell {} }
-    }
+    result
+      == (not is_number(row[0]) and every cell: Cell {
+        if cell.is_written_as(row[0]) { cell == Cell {} }
+      })
   }
 
   corner = lines.first_where(has_text)?.first() else return false
+  if is_number(corner) { return false }
   (read_cell(corner).is_blank()) catch _ { true }
 }
+
+// A number such as 7.5, 7,5 or 1000 is meant as a time, though it will be refused as one.
+fn is_number(text: Str) -> Bool { unicode.trim(text).replace(",", ".").to_float() is not none }
 
 // An empty line is kept, since in a table of one column it's a blank cell.
 fn read_lines(text: Str) -> List<Row> {
