@@ -31,6 +31,12 @@ test "a single cell that's pasted leaves the rest of the table alone" {
   expect summary(tab) == "5 of 5 served in 50 minutes"
 }
 
+test "a pasted row that's blank but for one time isn't taken for a single cell" {
+  tab = open_tab("/")
+  tab.paste("Ben to Priya", "\t\t7\t\t\n")
+  expect tab.value("Ben to Priya") == "9" and tab.is_visible("Paste from a spreadsheet")
+}
+
 test "the largest table is solved" {
   // Each time is its row's number times its column's, so the best plan is the rising diagonal.
   rows =
