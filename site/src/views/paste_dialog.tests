@@ -37,6 +37,20 @@ test "a pasted row that's blank but for one time isn't taken for a single cell" 
   expect tab.value("Ben to Priya") == "9" and tab.is_visible("Paste from a spreadsheet")
 }
 
+test "of a block of cells, only the first is ever pasted straight into a field" {
+  (row, column) = (each(0..3), each(0..3))
+  lines = List.filled_by(3, r => {
+    List.filled_by(3, c => if (r, c) == (row, column) { "7" } else { "" }).join("\t")
+  })
+
+  tab = open_tab("/")
+  tab.type("Ben to Priya", "")
+  tab.paste("Ben to Priya", lines.join("\r\n"))
+  is_first = (row, column) == (0, 0)
+  expect tab.value("Ben to Priya").trim() == if is_first { "7" } else { "" }
+  expect tab.is_visible("Paste from a spreadsheet") == not is_first
+}
+
 test "the largest table is solved" {
   // Each time is its row's number times its column's, so the best plan is the rising diagonal.
   rows =
