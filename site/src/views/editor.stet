@@ -13,9 +13,10 @@ pub view Editor() {
   var pasted: Text? = none
   live blanks = desk.board.cells.sum(row => row.count(cell => cell.is_blank()))
 
-  // Several cells won't fit in one field, so they go to the dialog instead.
+  // Several cells won't fit in one field, so they go to the dialog instead. Blank cells at the
+  // start count, since what follows them belongs to someone else.
   fn catch_table(paste: TextEvent) {
-    if not paste.text.trim().bytes.any(byte => byte is '\t' | '\n') { return }
+    if not paste.text.trim_end().bytes.any(byte => byte is '\t' | '\n') { return }
     paste.prevent_default()
     @pasted = paste.text
   }
