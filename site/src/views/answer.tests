@@ -27,6 +27,13 @@ test "the answer stays with its customer as the table changes" {
   expect tab.is_visible("Why didn't Tom get Cleo?")
 }
 
+test "the answer stays with a customer whose name is corrected" {
+  tab = open_tab("/")
+  tab.click(role(:tab, "Rosa"))
+  enter(tab, "Name of order 3", "Rose")
+  expect tab.texts(css("#answer h3")) == ["Rose did get the nearest courier"]
+}
+
 test "the answer can be copied" {
   tab = open_tab("/")
   tab.click(role(:tab, "Sam"))
