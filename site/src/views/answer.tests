@@ -1,4 +1,5 @@
-import test_tabs { css, open_tab, role }
+import random
+import test_tabs { BrowserTab, css, open_tab, role }
 import ./helpers { enter }
 
 with test_tabs
@@ -32,6 +33,41 @@ test "the answer stays with a customer whose name is corrected" {
   tab.click(role(:tab, "Rosa"))
   enter(tab, "Name of order 3", "Rose")
   expect tab.texts(css("#answer h3")) == ["Rose did get the nearest courier"]
+}
+
+test "the answer stays with its customer through any change to the orders, and its undoing" {
+  set_time_limit(120s)
+  var rng = random.new(each(1, 2, 3)), asking = 2, count = 5
+  tab = open_tab("/")
+  tab.click(role(:tab, "Rosa"))
+  for turn in 0..7 {
+    (was, column) = (asking, rng.below(count))
+    match rng.below(4) {
+      0 => enter(tab, "Name of order {asking + 1}", "New {turn}")
+      1 => enter(tab, "Name of order {column + 1}", "New {turn}")
+      2 if column != asking => {
+        tab.click("Remove order {tab.value("Name of order {column + 1}")}")
+        count -= 1
+        if column < asking { asking -= 1 }
+      }
+      else => {
+        tab.click("Add order")
+        count += 1
+      }
+    }
+
+    expect is_answering(tab, asking)
+    tab.click("Undo")
+    expect is_answering(tab, was)
+    tab.click("Redo")
+    expect is_answering(tab, asking)
+  }
+}
+
+fn is_answering(tab: BrowserTab, column: Int) -> Bool {
+  name = tab.value("Name of order {column + 1}")
+  tab.texts(css("[role=tab][aria-selected=true]")) == [name]
+    and tab.has_text(css("#answer h3"), name)
 }
 
 test "the answer can be copied" {
