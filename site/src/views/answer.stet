@@ -5,6 +5,7 @@ import widgets/toasts
 import ../desk
 import ../replay
 import ../rules/reasons { most_aggrieved }
+import ../rules/renaming { name_after }
 import ../rules/times { Pair }
 import ../words/explanation { Alternative, explain }
 import ./effect_badge { EffectBadge }
@@ -12,9 +13,17 @@ import ./effect_badge { EffectBadge }
 pub view Answer() {
   // The customer is remembered by name, since their column may move or go.
   var asked: Text? = none
+  var last_names = desk.board.orders
   live order = desk.board.orders.find_where(name => @asked == name)
     else most_aggrieved(desk.times, desk.best.plan)
   live explanation = explain(desk.board, desk.best.plan, @order)
+
+  task follow_renaming {
+    restart on desk.board.orders
+
+    @asked = @asked.map(name => name_after(name, @last_names, desk.board.orders))
+    @last_names = desk.board.orders
+  }
 
   <div class="panel" id="answer">
     <tabs.Tabs
