@@ -47,6 +47,23 @@ test "any table that's allowed is read back as it was written" (
   expect board.couriers == riders and board.orders == customers and board.times() == times
 }
 
+test "a name may have quotation marks in it" {
+  (name, separator) = (each(`12" pizza`, `Joe "Speedy" Lee`, `"Speedy" Joe`), each(",", "\t", ";"))
+  board = read_board(",{name},Sam\n{name},,4\nBen,9,5".replace(",", separator))
+  expect board.couriers == [name, "Ben"] and board.orders == [name, "Sam"]
+  expect board.times() == times_of("x 4 / 9 5")
+}
+
+test "a quoted cell may have spaces round it, and keeps its place beside a blank one" {
+  board = read_board(
+    each(
+      `, "Lee, J" , Sam|Ana, , "4"|Ben, "9", `.replace("|", "\n"),
+      `,"Lee; J",Sam|Ana,,"4"|Ben,"9",`.replace(",", "\t").replace(";", ",").replace("|", "\n"),
+    )
+  )
+  expect board.orders == ["Lee, J", "Sam"] and board.times() == times_of("x 4 / 9 x")
+}
+
 test "order numbers can be names" {
   corner = each("Courier", "", "2027-01-08", "18:30")
   expect read_board("{corner},101,102\n7,4,5").orders == ["101", "102"]
