@@ -78,7 +78,11 @@ fn is_number(text: Str) -> Bool { unicode.trim(text).replace(",", ".").to_float(
 // An empty line is kept, since in a table of one column it's a blank cell.
 fn read_lines(text: Str) -> List<Row> {
   separator = if text.has('\t') { '\t' } else { csv.guess_separator(text) }
-  var reader = csv.reader_with_blank_lines(text.strip_prefix("\u{feff}") else text, separator)
+
+  // Copied cells, and CSV that's typed by hand, don't escape a quotation mark that's in a name.
+  leniency = csv.Leniency { quotes: :allow_stray, trim_around_quotes: true }
+  strict = csv.repair(text.strip_prefix("\u{feff}") else text, separator, leniency)
+  var reader = csv.reader_with_blank_lines(strict, separator)
   reader.read_all() catch problem {
     fail Refusal { message: "Line {problem.line} can't be read. Check its quotation marks." }
   }
