@@ -35,6 +35,11 @@ test "a tie is called a tie" {
     == "It's a tie. The total would still be 11 minutes, so either plan would do."
 }
 
+test "both totals are written alike" {
+  expect answer(",Priya,Sam\nAna,600,610\nBen,630,700", 0).last()
+    == "The total wait would rise from 1,240 to 1,300 minutes."
+}
+
 expect answer(",Priya\nAna,x", 0)[0] == "Nobody can reach Priya"
 
 test "every order of any table has an answer" (
