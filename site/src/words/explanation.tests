@@ -109,7 +109,7 @@ fn plain_verdict(times: Times, best: Plan, rival: Plan) -> Text {
     served = (times.orders - rival_unserved).with_noun("order", "orders")
     "Only {served} could be served, rather than {times.orders - unserved}."
   } else if rival_total > total {
-    "The total wait would rise from {total} to {in_words(rival_total)}."
+    "The total wait would rise from {total.with_commas()} to {in_words(rival_total)}."
   } else {
     "It's a tie. The total would still be {in_words(total)}, so either plan would do."
   }
