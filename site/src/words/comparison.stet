@@ -19,7 +19,7 @@ pub fn loss_text(loss: Loss) -> Text {
   if loss.orders > 0 {
     "−{loss.orders.with_noun("order", "orders")}"
   } else if loss.minutes > 0 {
-    "+{loss.minutes} min"
+    "+{loss.minutes.with_commas()} min"
   } else {
     "tie"
   }
@@ -85,3 +85,4 @@ fn sentence(names: [Text], of_one: Str, of_many: Str) -> Text? {
 expect headline("It", Loss { orders: 1, minutes: -7 }) == "It serves 1 order fewer"
 expect headline("It", Loss { orders: 0, minutes: 1 }) == "It adds 1 minute"
 expect headline("It", Loss { orders: 0, minutes: 0 }) == "It does just as well"
+expect loss_text(Loss { orders: 0, minutes: 1_200 }) == "+1,200 min"

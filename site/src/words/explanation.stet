@@ -114,7 +114,7 @@ fn verdict(board: Board, best: Plan, other: WhatIf) -> Text {
   } else if other.loss.orders > 0 {
     "Only {other.plan.served().with_noun("order", "orders")} could be served, rather than {best.served()}."
   } else {
-    "The total wait would rise from {best.total(times)} to {total}."
+    "The total wait would rise from {best.total(times).with_commas()} to {total}."
   }
 }
 
