@@ -22,6 +22,21 @@ written in Stet, whose pages are experimental, and has only been tried in Chromi
 Every change to the table can be undone, by the button or `Ctrl+Z`, until the page is reloaded or
 another tab changes it. If an entry is unfinished, the key drops that first.
 
+## Questions for the owner
+
+- **Should a paste ask whether it has names?** Numbers can be names, so the page has to guess. A grid
+  of times that starts with a blank or a word such as "n/a" loses its first row and column to names.
+  So does a table with names along only one side. The dialog lists the names before anything changes.
+- **Should a replaced table outlast a reload?** Opening an example or pasting replaces the only saved
+  table, and Undo is gone after a reload. There's no way to export a table or keep a second one.
+- **Should long names widen the table?** They're cut short, so that it fits. On a phone "Courier 1"
+  and "Courier 2" can both read "Couri…", and twelve orders such as "Order 10431" all read
+  "Order 10…" even on a laptop.
+- **Should names that look alike be refused?** "Sam" and "sam" are two people, and so are two names
+  that differ only by an invisible character. Refusing them could rule out a table that's already saved.
+- **Should the page say when it sets a saved table aside?** It doesn't. The page never saves such a
+  table itself, so it would have to be edited by hand or written by another version.
+
 ## What the brief left open
 
 - **Nearest-first** takes the orders from left to right, and gives each the nearest free courier. A
@@ -75,7 +90,7 @@ those of `explain` and `losers`, which are in site/src/words.
 | No name is empty or has spaces around it, and no two couriers or two orders share one. The forced pairing is never crossed out. | `Board` |
 | A cell takes whole minutes from 0 to 999, a cross or nothing, and refuses all else. | `read_cell`, `Board.type_in` |
 | Typing or crossing out changes just that cell. Adding, removing, renaming or forcing leaves every other time with its own courier and order. A refused edit changes nothing. | `Board`'s methods |
-| If a paste is accepted, each time is with the names in its own row and column, or in a bare grid, with their numbers. No time is left out. | `read_board` |
+| If a paste is accepted, each time is with the names in its own row and column, or in a bare grid, with their numbers. Every filled cell becomes a name or a time, apart from the corner above the names. | `read_board` |
 
 ### Where the proofs stop
 
@@ -86,8 +101,9 @@ They're about values, and not about what's on the screen. These are only tested:
   drawings, bars, totals and sentences, and compare them with worked answers. The table's controls
   are compared with a plain model, and whole answers with ones written from trying every plan.
 - **That a forced plan changes as few customers' couriers as it can,** when several are equally good.
-- **Splitting pasted text into cells,** and that a good paste is accepted.
-- Which customer the page opens on, and saving, Undo and playback.
+- **Splitting pasted text into cells,** and that a good paste is accepted. No proof can say whether
+  its first row and column were meant as names.
+- Which customer the answer is for, and saving, Undo and playback.
 
 The method is also tested against trying every plan, on random tables of up to 6 by 6.
 
