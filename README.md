@@ -22,38 +22,39 @@ written in Stet, whose pages are experimental, and has only been tried in Chromi
 Every change to the table can be undone, by the button or `Ctrl+Z`, until the page is reloaded or
 another tab changes it. If an entry is unfinished, the key drops that first.
 
-## Questions for the owner
-
-- **Should a paste ask whether it has names?** Numbers can be names, so the page has to guess. A grid
-  of times that starts with a blank or a word such as "n/a" loses its first row and column to names.
-  So does a table with names along only one side. The dialog lists the names before anything changes.
-- **Should a replaced table outlast a reload?** Opening an example or pasting replaces the only saved
-  table, and Undo is gone after a reload. There's no way to export a table or keep a second one.
-- **Should long names widen the table?** They're cut short, so that it fits. On a phone "Courier 1"
-  and "Courier 2" can both read "Couri…", and twelve orders such as "Order 10431" all read
-  "Order 10…" even on a laptop.
-- **Should names that look alike be refused?** "Sam" and "sam" are two people, and so are two names
-  that differ only by an invisible character. Refusing them could rule out a table that's already saved.
-- **Should the page say when it sets a saved table aside?** It doesn't. The page never saves such a
-  table itself, so it would have to be edited by hand or written by another version.
-
-## What the brief left open
+## How it behaves
 
 - **Nearest-first** takes the orders from left to right, and gives each the nearest free courier. A
   tie goes to the courier who's listed first.
 - A table has 1 to 12 couriers and 1 to 12 orders, and a time is 0 to 999 whole minutes. Anything else
   is refused with the reason, and so is a blank or repeated name. Names are compared exactly, apart
-  from spaces around them, so "Sam" and "sam" are two people.
-- A saved table that breaks these rules is set aside, and the page opens on its first example. A name
-  of only zero-width characters still loads, since the page used to accept one.
+  from spaces around them. So "Sam" and "sam" are two people, as are any other names that only look alike.
+- A name of up to 16 characters is shown whole in every table and drawing, on a laptop and on a phone.
+  A longer one may be shortened, and then hovering or focusing gives it whole. A table may scroll
+  sideways in its panel, with the couriers' names staying in view. The page itself never does.
+- One table is saved. A reload forgets Undo, and an entry that isn't finished.
+- A saved table that breaks these rules is set aside, and the page opens on its first example. It says
+  so until you dismiss the message or change the table. A name of only zero-width characters still
+  loads, since the page used to accept one.
 - A blank cell counts as crossed out. Crossing out the forced pairing releases it.
 - If several plans are equally good, the page shows one. If sending the nearest courier would have
   been just as good, the customer's answer says that it's a tie.
 - In the working, a crossed-out cell is priced at M, a million minutes, and stand-ins make the table
   square. A pair on either is drawn dashed, only holds a place, and is never part of the answer.
-- A pasted table's first row and column are names, unless its very first cell is a number or a cross.
-  Blank rows don't count for that. In a grid with no names, a blank row above the last filled one is a
-  courier with no times, if it's as wide as the grid. Other blank rows are skipped.
+
+### Pasting and copying
+
+- **Two boxes decide where a paste's names are:** "First row has order names" and "First column has
+  courier names". They start on a guess, which can be wrong, so check the names that the dialog lists.
+  The guess is both on, unless the first cell of the first row that isn't blank is a number or a cross.
+  Once you change a box, both stay as you set them until the dialog closes.
+- A side without names is numbered. With both boxes on, the corner is ignored, whatever it holds.
+- Blank rows are skipped if the couriers have names, and so are any above a row of order names.
+  Otherwise a blank row above the last filled one is a courier with no times, if it's as wide as the
+  grid, and the rest are skipped.
+- **Copy table** gives tab-separated cells, with "Courier" in the corner, names along both sides, x for a
+  cross and nothing for a blank. Pasting that gives the same table back, apart from the forced pairing
+  and any time that's hidden under a cross.
 
 ## The rules, and what's proved
 
