@@ -11,3 +11,9 @@ pub fn open_example(tab: BrowserTab, title: Str) {
 }
 
 pub fn summary(tab: BrowserTab) -> Text { tab.texts(css("#summary"))[0].replace("Best plan: ", "") }
+
+// Opens the dialog and puts these cells in it. A slash stands for a new line.
+pub fn start_paste(tab: BrowserTab, cells: Str) {
+  tab.click("Paste")
+  tab.paste("Cells", cells.replace(" / ", "\n"))
+}

@@ -1,5 +1,5 @@
-import test_tabs { css, open_tab }
-import ./helpers { summary }
+import test_tabs { BrowserTab, css, open_tab }
+import ./helpers { start_paste, summary }
 
 with test_tabs
 
@@ -63,4 +63,69 @@ test "the largest table is solved" {
     == ["12 of 12 served in 364 minutes", "12 of 12 served in 650 minutes"]
   tab.click("Add order")
   expect tab.is_visible("The table has room for 12 orders.")
+}
+
+const orders_box = "First row has order names"
+const couriers_box = "First column has courier names"
+
+fn boxes(tab: BrowserTab) -> List<Bool> { [orders_box, couriers_box].map(it => tab.is_checked(it)) }
+
+fn reading(tab: BrowserTab) -> Text { tab.texts(css("#reading"))[0] }
+
+test "a paste with only couriers' names keeps its first row" {
+  tab = open_tab("/")
+  start_paste(tab, "Ana,4,5 / Ben,6,9 / Cleo,1,2")
+  expect boxes(tab) == [true, true]
+  tab.click(orders_box)
+  expect reading(tab) == "Couriers: Ana, Ben and Cleo. Orders: Order 1 and Order 2."
+  tab.click("Replace the table")
+  expect summary(tab) == "2 of 2 served in 6 minutes"
+}
+
+test "a paste with only orders' names keeps its first column" {
+  tab = open_tab("/")
+  start_paste(tab, "Priya,Sam / 4,5 / 6,9")
+  tab.click(couriers_box)
+  expect reading(tab) == "Couriers: Courier 1 and Courier 2. Orders: Priya and Sam."
+  tab.click("Replace the table")
+  expect summary(tab) == "2 of 2 served in 11 minutes"
+}
+
+test "a bare grid may start with a blank, but not with a word" {
+  tab = open_tab("/")
+  start_paste(tab, "n/a,5,7 / 6,1,2 / 3,4,9")
+  for box in [orders_box, couriers_box] { tab.click(box) }
+  expect reading(tab).starts_with("Courier 1 to Order 1: “n/a” isn't a time.")
+  expect tab.is_disabled("Replace the table")
+  tab.type("Cells", ",5,7\n6,1,2\n3,4,9")
+  tab.click("Replace the table")
+  expect tab.count(css("#times .cell")) == 9 and tab.value("Courier 1 to Order 1") == ""
+  expect summary(tab) == "3 of 3 served in 10 minutes"
+}
+
+test "a number in the corner is ignored once both boxes are on" {
+  tab = open_tab("/")
+  start_paste(tab, "2027,101,102 / 7,4,5 / 8,6,9")
+  expect boxes(tab) == [false, false] and tab.is_disabled("Replace the table")
+  for box in [orders_box, couriers_box] { tab.click(box) }
+  expect reading(tab) == "Couriers: 7 and 8. Orders: 101 and 102."
+  tab.click("Replace the table")
+  expect summary(tab) == "2 of 2 served in 11 minutes"
+}
+
+test "the boxes follow the guess until one is changed, and then both stay until the dialog closes" {
+  tab = open_tab("/")
+  start_paste(tab, "1,2")
+  expect boxes(tab) == [false, false]
+  tab.type("Cells", "Ana,2")
+  expect boxes(tab) == [true, true]
+  tab.click(orders_box)
+  tab.type("Cells", "1,2")
+  expect boxes(tab) == [false, true] and reading(tab) == "Couriers: 1. Orders: Order 1."
+  tab.click(orders_box)
+  tab.type("Cells", "3,4")
+  expect boxes(tab) == [true, true]
+  tab.click("Cancel")
+  start_paste(tab, "1,2")
+  expect boxes(tab) == [false, false]
 }
