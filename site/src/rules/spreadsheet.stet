@@ -6,44 +6,54 @@ import ./times { Pair }
 
 type Row = List<Text>
 
-// The first row and column hold names, unless the very first cell is a number or a cross.
-pub fn read_board(text: Str) -> Board {
+// Whether the first row has the orders' names, and whether the first column has the couriers'.
+pub data Headings { has_order_names: Bool, has_courier_names: Bool }
+
+// The headings are guessed, unless they've been chosen.
+pub fn read_board(text: Str, chosen: Headings? = none) -> Board {
   claim if succeeds and read_lines(text) returns pasted {
-    result.forced is none
-      and if has_names(pasted) {
-        is_named_copy(result, pasted)
-      } else {
-        is_bare_copy(result, pasted)
-      }
+    result.forced is none and is_copy(result, pasted, chosen else likely_headings(pasted))
   }
 
   lines = read_lines(text)
   if has_names(lines) { named_board(lines) } else { bare_board(lines) }
 }
 
-// Each time is under the name at the top of its column, and beside the one at the start of its row.
-spec fn is_named_copy(board: Board, lines: [Row]) -> Bool {
-  rows = lines.filter(has_text)
-  rows.size == board.couriers.size + 1
-    and (every row in rows { row.size == board.orders.size + 1 })
-    and (every order, name in board.orders { name == unicode.trim(rows[0][order + 1]) })
-    and (every courier, name in board.couriers { name == unicode.trim(rows[courier + 1][0]) })
-    and every courier, cells in board.cells {
-      every order, cell in cells { cell.is_written_as(rows[courier + 1][order + 1]) }
-    }
-}
+// Each time is with the name, or else the number, of its own row and column. All that's left out is
+// blank, apart from the corner between two sides of names.
+spec fn is_copy(board: Board, lines: [Row], headings: Headings) -> Bool {
+  left = if headings.has_courier_names { 1 } else { 0 }
+  width = left + board.orders.size
+  rows = if headings.has_courier_names {
+    lines.filter(has_text)
+  } else {
+    lines.filter(line => line.size == width)
+  }
 
-// People are numbered by their row or column. All that's left out is blank: the rows after the last
-// courier's, and any lines that aren't as wide as the table.
-spec fn is_bare_copy(board: Board, lines: [Row]) -> Bool {
-  rows = lines.filter(line => line.size == board.orders.size)
-  rows.size >= board.couriers.size
-    and (every line in lines { line.size == board.orders.size or is_blank_row(line) })
-    and (every index in board.couriers.size..rows.size { is_blank_row(rows[index]) })
-    and (every order, name in board.orders { name == "Order {order + 1}" })
-    and (every courier, name in board.couriers { name == "Courier {courier + 1}" })
+  first = rows.find_where(has_text) else return false
+  top = if headings.has_order_names { first + 1 } else { 0 }
+  bottom = top + board.couriers.size
+  (every line in lines { line.size == width or is_blank_row(line) })
+    and (every row in rows { row.size == width })
+    and bottom <= rows.size
+    and not is_blank_row(rows[bottom - 1])
+    and (every index in bottom..rows.size { is_blank_row(rows[index]) })
+    and (every order, name in board.orders {
+      if headings.has_order_names {
+        name == unicode.trim(rows[first][left + order])
+      } else {
+        name == "Order {order + 1}"
+      }
+    })
+    and (every courier, name in board.couriers {
+      if headings.has_courier_names {
+        name == unicode.trim(rows[top + courier][0])
+      } else {
+        name == "Courier {courier + 1}"
+      }
+    })
     and every courier, cells in board.cells {
-      every order, cell in cells { cell.is_written_as(rows[courier][order]) }
+      every order, cell in cells { cell.is_written_as(rows[top + courier][left + order]) }
     }
 }
 
@@ -59,6 +69,12 @@ fn has_text(row: Row) -> Bool {
   row.any(cell => not cell.is_blank())
 }
 
+fn likely_headings(lines: [Row]) -> Headings {
+  is_named = has_names(lines)
+  Headings { has_order_names: is_named, has_courier_names: is_named }
+}
+
+// Both sides are taken to have names, unless the very first cell is a number or a cross.
 fn has_names(lines: [Row]) -> Bool {
   claim if lines.first_where(has_text) is some(row) {
     result
@@ -100,7 +116,10 @@ fn width_of(rows: [Row]) -> Size {
 }
 
 fn named_board(lines: [Row]) -> Board {
-  claim if succeeds { result.forced is none and is_named_copy(result, lines) }
+  claim if succeeds {
+    result.forced is none
+      and is_copy(result, lines, Headings { has_order_names: true, has_courier_names: true })
+  }
 
   rows = lines.filter(has_text)
   if width_of(rows) == 1 or rows.size == 1 {
@@ -112,7 +131,10 @@ fn named_board(lines: [Row]) -> Board {
 
 // Only its position says whose a row is, so a blank one has to keep its place.
 fn bare_board(lines: [Row]) -> Board {
-  claim if succeeds { result.forced is none and is_bare_copy(result, lines) }
+  claim if succeeds {
+    result.forced is none
+      and is_copy(result, lines, Headings { has_order_names: false, has_courier_names: false })
+  }
 
   width = width_of(lines.filter(has_text))
   rows = lines.filter(line => line.size == width)

@@ -47,6 +47,50 @@ test "any table that's allowed is read back as it was written" (
   expect board.couriers == riders and board.orders == customers and board.times() == times
 }
 
+test "whatever a table starts with, it's read as the boxes say" (
+  couriers: Count,
+  orders: Count,
+  seed: u32,
+) {
+  headings = Headings { has_order_names: each(true, false), has_courier_names: each(true, false) }
+  times = random_times(couriers, orders, seed)
+  (corner, separator) = (["", "2027", "x", "n/a"][seed % 4], [",", "\t", ";"][seed % 3])
+  var riders = numbered("Courier", couriers), customers = numbered("Order", orders)
+  var lines: List<Text> = csv_of(times).lines().map(line => "{line}")
+  if headings.has_courier_names {
+    riders = List.filled_by(couriers, courier => "{courier + 7}")
+    for courier, name in riders { lines[courier] = "{name},{lines[courier]}" }
+  }
+
+  if headings.has_order_names {
+    customers = List.filled_by(orders, order => "{order + 101}")
+    lines.insert(0, customers.join(","))
+    if headings.has_courier_names { lines[0] = "{corner},{lines[0]}" }
+  }
+
+  board = read_board(lines.join("\n").replace(",", separator), chosen: headings)
+  expect board.couriers == riders and board.orders == customers and board.times() == times
+}
+
+const only_orders = Headings { has_order_names: true, has_courier_names: false }
+const only_couriers = Headings { has_order_names: false, has_courier_names: true }
+
+test "a blank row is skipped among named couriers and above the orders, but not among numbered ones" {
+  expect read_board(",,\nKit,1,2\n,,\n\nLou,3,4\n,,", chosen: only_couriers).times()
+    == times_of("1 2 / 3 4")
+  expect read_board(",\n\nIda,Jon\n,\n1,2\n\n,\n3,4\n,", chosen: only_orders).times()
+    == times_of("x x / 1 2 / x x / 3 4")
+  expect read_board("\nIda\n1\n\n3\n", chosen: only_orders).times() == times_of("1 / x / 3")
+}
+
+test "names on one side are refused without times, or if one is missing" {
+  no_times = "There are names here, but no times."
+  expect problem_with("Ida,Jon\n,", chosen: only_orders) == no_times
+  expect problem_with("Kit\nLou", chosen: only_couriers) == no_times
+  expect problem_with(",Jon\n1,2", chosen: only_orders) == "Each order needs a name."
+  expect problem_with(",1\nLou,2", chosen: only_couriers) == "Each courier needs a name."
+}
+
 test "a name may have quotation marks in it" {
   (name, separator) = (each(`12" pizza`, `Joe "Speedy" Lee`, `"Speedy" Joe`), each(",", "\t", ";"))
   board = read_board(",{name},Sam\n{name},,4\nBen,9,5".replace(",", separator))
@@ -69,8 +113,8 @@ test "order numbers can be names" {
   expect read_board("{corner},101,102\n7,4,5").orders == ["101", "102"]
 }
 
-fn problem_with(text: Str) -> Text {
-  _ = read_board(text) catch refusal { return refusal.message }
+fn problem_with(text: Str, chosen: Headings? = none) -> Text {
+  _ = read_board(text, chosen: chosen) catch refusal { return refusal.message }
   "none"
 }
 
@@ -104,4 +148,6 @@ test "a number that isn't a time is refused wherever it is in a bare grid" (seed
   }
 }
 
-test "no text makes it panic" (text: Text) { _ = problem_with(text) }
+test "no text makes it panic" (text: Text, chosen: Headings?) {
+  _ = problem_with(text, chosen: chosen)
+}
