@@ -91,7 +91,7 @@ those of `explain` and `losers`, which are in site/src/words.
 | No name is empty or has spaces around it, and no two couriers or two orders share one. The forced pairing is never crossed out. | `Board` |
 | A cell takes whole minutes from 0 to 999, a cross or nothing, and refuses all else. | `read_cell`, `Board.type_in` |
 | Typing or crossing out changes just that cell. Adding, removing, renaming or forcing leaves every other time with its own courier and order. A refused edit changes nothing. | `Board`'s methods |
-| If a paste is accepted, each time is with the names in its own row and column, or in a bare grid, with their numbers. Every filled cell becomes a name or a time, apart from the corner above the names. | `read_board` |
+| If a paste is accepted, each time is with the courier and order of its own row and column: by name on a side that's said to have names, and otherwise by number. Every filled cell becomes a name or a time, apart from the corner between two sides of names. | `read_board` |
 
 ### Where the proofs stop
 
@@ -102,8 +102,8 @@ They're about values, and not about what's on the screen. These are only tested:
   drawings, bars, totals and sentences, and compare them with worked answers. The table's controls
   are compared with a plain model, and whole answers with ones written from trying every plan.
 - **That a forced plan changes as few customers' couriers as it can,** when several are equally good.
-- **Splitting pasted text into cells,** and that a good paste is accepted. No proof can say whether
-  its first row and column were meant as names.
+- **Splitting pasted text into cells,** that a good paste is accepted, and that the dialog passes on
+  what its two boxes say.
 - Which customer the answer is for, and saving, Undo and playback.
 
 The method is also tested against trying every plan, on random tables of up to 6 by 6.

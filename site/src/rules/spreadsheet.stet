@@ -16,25 +16,33 @@ pub fn read_board(text: Str, chosen: Headings? = none) -> Board {
   }
 
   lines = read_lines(text)
-  if has_names(lines) { named_board(lines) } else { bare_board(lines) }
+  board_from_lines(lines, chosen else likely_headings(lines))
 }
 
-// Each time is with the name, or else the number, of its own row and column. All that's left out is
-// blank, apart from the corner between two sides of names.
+// Text that can't be split into cells is taken to have no names.
+pub fn guess_headings(text: Str) -> Headings {
+  likely_headings(read_lines(text) catch _ { [] })
+}
+
+// Only blank lines are left out: all of them if the couriers have names, and otherwise any that
+// aren't as wide as the table.
 spec fn is_copy(board: Board, lines: [Row], headings: Headings) -> Bool {
-  left = if headings.has_courier_names { 1 } else { 0 }
-  width = left + board.orders.size
-  rows = if headings.has_courier_names {
-    lines.filter(has_text)
-  } else {
-    lines.filter(line => line.size == width)
+  if headings.has_courier_names {
+    return is_copy_of_rows(board, lines.filter(has_text), headings)
   }
 
+  (every line in lines { line.size == board.orders.size or is_blank_row(line) })
+    and is_copy_of_rows(board, lines.filter(line => line.size == board.orders.size), headings)
+}
+
+// Each time is with the name, or else the number, of its own row and column. The rows above the
+// orders' names and below the last courier are blank.
+spec fn is_copy_of_rows(board: Board, rows: [Row], headings: Headings) -> Bool {
   first = rows.find_where(has_text) else return false
   top = if headings.has_order_names { first + 1 } else { 0 }
+  left = if headings.has_courier_names { 1 } else { 0 }
   bottom = top + board.couriers.size
-  (every line in lines { line.size == width or is_blank_row(line) })
-    and (every row in rows { row.size == width })
+  (every row in rows { row.size == left + board.orders.size })
     and bottom <= rows.size
     and not is_blank_row(rows[bottom - 1])
     and (every index in bottom..rows.size { is_blank_row(rows[index]) })
@@ -115,31 +123,45 @@ fn width_of(rows: [Row]) -> Size {
   first.size
 }
 
-fn named_board(lines: [Row]) -> Board {
+fn board_from_lines(lines: [Row], headings: Headings) -> Board {
+  claim if succeeds { result.forced is none and is_copy(result, lines, headings) }
+
+  filled = lines.filter(has_text)
+  width = width_of(filled)
+  if headings.has_courier_names { return board_from_rows(filled, width, headings) }
+
+  // Only its position says whose a row is, so a blank one has to keep its place.
+  board_from_rows(lines.filter(line => line.size == width), width, headings)
+}
+
+fn board_from_rows(rows: [Row], width: Size, headings: Headings) -> Board {
+  proved require every row in rows { row.size == width }
   claim if succeeds {
-    result.forced is none
-      and is_copy(result, lines, Headings { has_order_names: true, has_courier_names: true })
+    result.forced is none and is_copy_of_rows(result, rows, headings)
   }
 
-  rows = lines.filter(has_text)
-  if width_of(rows) == 1 or rows.size == 1 {
+  first = rows.find_where(has_text) else panic("the width is that of a row with text")
+  last = rows.find_last_where(has_text) else panic("the width is that of a row with text")
+  top = if headings.has_order_names { first + 1 } else { 0 }
+  left = if headings.has_courier_names { 1 } else { 0 }
+  if top > last or left == width {
     fail Refusal { message: "There are names here, but no times." }
   }
 
-  board_of(rows[1..].map(row => row[0]), rows[0][1..], rows[1..].map(row => row[1..].list()))
-}
-
-// Only its position says whose a row is, so a blank one has to keep its place.
-fn bare_board(lines: [Row]) -> Board {
-  claim if succeeds {
-    result.forced is none
-      and is_copy(result, lines, Headings { has_order_names: false, has_courier_names: false })
+  body = rows[top..last + 1]
+  couriers = if headings.has_courier_names {
+    body.map(row => row[0])
+  } else {
+    numbered("Courier", body.size)
   }
 
-  width = width_of(lines.filter(has_text))
-  rows = lines.filter(line => line.size == width)
-  last = rows.find_last_where(has_text) else panic("the width is that of a row with text")
-  board_of(numbered("Courier", last + 1), numbered("Order", width), rows[..last + 1])
+  orders = if headings.has_order_names {
+    rows[first][left..].list()
+  } else {
+    numbered("Order", width - left)
+  }
+
+  board_of(couriers, orders, body.map(row => row[left..].list()))
 }
 
 fn numbered(title: Str, count: Size) -> List<Text> {

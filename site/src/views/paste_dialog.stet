@@ -2,19 +2,21 @@
 import widgets/dialog
 import ../desk
 import ../rules/board { Board }
-import ../rules/spreadsheet { read_board }
+import ../rules/spreadsheet { Headings, guess_headings, read_board }
 import ../words/phrases { listed }
 
 type Reading = board(Board) | problem(Text)
 
-fn reading_of(text: Str) -> Reading {
-  board = read_board(text) catch refusal { return :problem(refusal.message) }
+fn reading_of(text: Str, headings: Headings) -> Reading {
+  board = read_board(text, chosen: headings) catch refusal { return :problem(refusal.message) }
   :board(board)
 }
 
 pub view PasteDialog(pasted: Text, on.close) {
   var text = pasted
-  live reading = reading_of(@text)
+  var chosen: Headings? = none
+  live headings = @chosen else guess_headings(@text)
+  live reading = reading_of(@text, @headings)
 
   fn replace_table() {
     :board(board) = @reading else return
@@ -36,6 +38,22 @@ pub view PasteDialog(pasted: Text, on.close) {
         placeholder="Courier, Priya, Sam\nAna, 4, 11\nBen, 9, x"
         value={edit @text}
       ></textarea>
+      <label>
+        <input
+          type="checkbox"
+          checked={@headings.has_order_names}
+          on.change={@chosen = Headings { ..@headings, has_order_names: checked }}
+        />
+        "First row has order names"
+      </label>
+      <label>
+        <input
+          type="checkbox"
+          checked={@headings.has_courier_names}
+          on.change={@chosen = Headings { ..@headings, has_courier_names: checked }}
+        />
+        "First column has courier names"
+      </label>
       <p id="reading" role="status">
         match @reading {
           :board(board) => "Couriers: {listed(board.couriers)}. Orders: {listed(board.orders)}."
