@@ -12,8 +12,8 @@ written in Stet, whose pages are experimental, and has only been tried in Chromi
 ## Using it
 
 1. **Enter the minutes** that each courier needs for each order, paste them from a spreadsheet, or
-   open an example. To rule out a pairing, type `x` or use **Cross out**. Then pick a customer, to get
-   an answer that you can copy into a reply.
+   open an example. To rule out a pairing, type `x` or use **Cross out**. To keep a table, use
+   **Copy table**. Then pick a customer, to get an answer that you can copy into a reply.
 2. **Watch the method** subtract minimums, match zeros, cover them and adjust the table, while the
    pairs change beside it. `P` plays or pauses, and `N` and `B` step forward and back.
 3. **Force one pairing,** and replay to see who waits longer. Each cell shows what it would cost.
@@ -54,7 +54,10 @@ another tab changes it. If an entry is unfinished, the key drops that first.
   grid, and the rest are skipped.
 - **Copy table** gives tab-separated cells, with "Courier" in the corner, names along both sides, x for a
   cross and nothing for a blank. Pasting that gives the same table back, apart from the forced pairing
-  and any time that's hidden under a cross.
+  and any time that's hidden under a cross. The one exception is an old table with a name of only
+  zero-width characters, which a paste treats as blank.
+- A copied name that a spreadsheet would run as a formula, such as `=1+1`, gets a `'` before it. Pasting
+  tab-separated cells takes such a mark off, and also one before a number, as in `'007`.
 
 ## The rules, and what's proved
 
@@ -104,6 +107,7 @@ They're about values, and not about what's on the screen. These are only tested:
 - **That a forced plan changes as few customers' couriers as it can,** when several are equally good.
 - **Splitting pasted text into cells,** that a good paste is accepted, and that the dialog passes on
   what its two boxes say.
+- **That a copied table is read back the same,** which is tried on random tables with awkward names.
 - Which customer the answer is for, and saving, Undo and playback.
 
 The method is also tested against trying every plan, on random tables of up to 6 by 6.

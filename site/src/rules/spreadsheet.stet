@@ -1,4 +1,5 @@
-// Reads a board from cells that were copied from a spreadsheet, or from CSV.
+// Reads a board from cells that were copied from a spreadsheet, or from CSV, and writes one as such
+// cells.
 import csv
 import unicode
 import ./board { Board, Cell, Refusal, Side, read_cell }
@@ -107,8 +108,15 @@ fn read_lines(text: Str) -> List<Row> {
   leniency = csv.Leniency { quotes: :allow_stray, trim_around_quotes: true }
   strict = csv.repair(text.strip_prefix("\u{feff}") else text, separator, leniency)
   var reader = csv.reader_with_blank_lines(strict, separator)
-  reader.read_all() catch problem {
+  lines = reader.read_all() catch problem {
     fail Refusal { message: "Line {problem.line} can't be read. Check its quotation marks." }
+  }
+
+  // This takes off the marks that `name_cell` adds.
+  if separator == '\t' {
+    lines.map(line => line.map(cell => csv.unescape_formula(cell)))
+  } else {
+    lines
   }
 }
 
@@ -246,4 +254,31 @@ fn name_side(edit board: Board, side: Side, names: [Text]) {
     if index > 0 { board.add(side) }
     board.rename(side, index, name)
   }
+}
+
+// A word in the corner makes a paste guess that both sides have names.
+const corner_text = "Courier"
+
+// Returns the board as tab-separated cells, which `read_board` reads back.
+pub fn write_board(board: Board) -> Text {
+  var text = "{corner_text}\t{board.orders.map(name => name_cell(name)).join("\t")}\n"
+  for courier, name in board.couriers {
+    text.add("{name_cell(name)}\t{board.cells[courier].map(time_cell).join("\t")}\n")
+  }
+
+  text
+}
+
+// A name is quoted if it needs to be, and gets a ' if a spreadsheet would run it as a formula. It's
+// written alone, since the writer would otherwise quote the times and blanks beside it too.
+fn name_cell(name: Str) -> Text {
+  var writer = csv.Writer.for_people('\t', line_ending: :lf)
+  writer.write_cell(name)
+  line = writer.take_text()
+  line.strip_suffix("\n") else panic("a written row ends its line")
+}
+
+fn time_cell(cell: Cell) -> Text {
+  if cell.is_crossed { return "x" }
+  if cell.minutes is some(minutes) { "{minutes}" } else { "" }
 }

@@ -1,13 +1,13 @@
 // The panel that answers one customer's question.
 import icons { Icon }
 import widgets/tabs
-import widgets/toasts
 import ../desk
 import ../replay
 import ../rules/reasons { most_aggrieved }
 import ../rules/renaming { name_after }
 import ../rules/times { Pair }
 import ../words/explanation { Alternative, explain }
+import ./copying
 import ./effect_badge { EffectBadge }
 
 pub view Answer() {
@@ -45,7 +45,7 @@ pub view Answer() {
             <Icon name={icons.pin}/>"Force it and replay"
           </button>
         }
-        <button class="ghost" on.click={copy_answer(@explanation.plain_text())}>
+        <button class="ghost" on.click={copying.copy_text("answer", @explanation.plain_text())}>
           <Icon name={icons.clipboard}/>"Copy answer"
         </button>
       </div>
@@ -69,14 +69,4 @@ view KnockOns(alternative: Alternative) {
 fn force_and_replay(pair: Pair) {
   desk.force(pair)
   replay.watch()
-}
-
-action copy_answer(text: Text) {
-  skip if running
-
-  if await Clipboard.write(text) {
-    toasts.show("The answer is copied.", kind: :success)
-  } else {
-    toasts.show("This browser wouldn't copy it.", kind: :warning)
-  }
 }

@@ -4,7 +4,9 @@ import widgets/menus
 import ../desk
 import ../rules/board { Side }
 import ../rules/examples { Example }
+import ../rules/spreadsheet { write_board }
 import ../words/comparison { score_text }
+import ./copying
 import ./paste_dialog { PasteDialog }
 import ./times_table { TimesTable, focus_name }
 
@@ -53,6 +55,9 @@ pub view Editor() {
       <div class="row end">
         <button class="ghost" on.click={@pasted = ""}>
           <Icon name={icons.clipboard_paste}/>"Paste"
+        </button>
+        <button class="ghost" on.click={copying.copy_text("table", write_board(desk.board))}>
+          <Icon name={icons.clipboard}/>"Copy table"
         </button>
         <ExampleMenu/>
       </div>

@@ -1,5 +1,5 @@
 import test_tabs { css, open_tab }
-import ./helpers { enter, open_example, summary }
+import ./helpers { enter, open_example, start_paste, summary }
 
 with test_tabs
 
@@ -67,4 +67,23 @@ test "an example replaces the table" {
   expect summary(tab) == "0 of 3 served in 0 minutes"
   open_example(tab, "Only one van")
   expect summary(tab) == "3 of 4 served in 39 minutes"
+}
+
+test "a copied table comes back whole after an example has replaced it" {
+  couriers: List<Text> = ["Lee, Jo", "7"]
+  orders: List<Text> = [`12" pizza`, `"Sam"`, "x"]
+  tab = open_tab("/")
+  start_paste(tab, "4,x, / ,7,2")
+  tab.click("Replace the table")
+  for index, name in couriers { enter(tab, "Name of courier {index + 1}", name) }
+  for index, name in orders { enter(tab, "Name of order {index + 1}", name) }
+  tab.click("Copy table")
+  expect tab.is_visible("The table is copied.")
+  open_example(tab, "Bridge closed")
+  start_paste(tab, tab.copied() else "")
+  tab.click("Replace the table")
+  expect tab.texts(css("#nearest .matrix th")) == orders + couriers
+  expect couriers.flat_map(courier => orders.map(order => tab.value("{courier} to {order}")))
+    == ["4", "✕", "", "", "7", "2"]
+  expect summary(tab) == "2 of 3 served in 6 minutes"
 }
