@@ -282,3 +282,16 @@ fn time_cell(cell: Cell) -> Text {
   if cell.is_crossed { return "x" }
   if cell.minutes is some(minutes) { "{minutes}" } else { "" }
 }
+
+// A text box turns each CR into LF, and a Windows clipboard turns each LF into CR LF. Either would
+// change a copied name that has a line break. So if the box holds just what `write_board` wrote, this
+// returns that as it was pasted, and otherwise the box's text with LF for every line break.
+pub fn text_to_read(in_box: Str, last_paste: Str) -> Text {
+  shown = with_line_feeds(in_box)
+  is_as_written = last_paste.starts_with("{corner_text}\t")
+    and last_paste.ends_with("\n")
+    and not last_paste.ends_with("\r\n")
+  if is_as_written and with_line_feeds(last_paste) == shown { last_paste } else { shown }
+}
+
+fn with_line_feeds(text: Str) -> Text { text.replace("\r\n", "\n").replace("\r", "\n") }

@@ -2,7 +2,7 @@
 import widgets/dialog
 import ../desk
 import ../rules/board { Board }
-import ../rules/spreadsheet { Headings, guess_headings, read_board }
+import ../rules/spreadsheet { Headings, guess_headings, read_board, text_to_read }
 import ../words/phrases { listed }
 
 type Reading = board(Board) | problem(Text)
@@ -14,9 +14,11 @@ fn reading_of(text: Str, headings: Headings) -> Reading {
 
 pub view PasteDialog(pasted: Text, on.close) {
   var text = pasted
+  var last_paste = pasted
   var chosen: Headings? = none
-  live headings = @chosen else guess_headings(@text)
-  live reading = reading_of(@text, @headings)
+  live cells = text_to_read(@text, @last_paste)
+  live headings = @chosen else guess_headings(@cells)
+  live reading = reading_of(@cells, @headings)
 
   fn replace_table() {
     :board(board) = @reading else return
@@ -37,6 +39,7 @@ pub view PasteDialog(pasted: Text, on.close) {
         wrap="off"
         placeholder="Courier, Priya, Sam\nAna, 4, 11\nBen, 9, x"
         value={edit @text}
+        on.paste={@last_paste = event.text}
       ></textarea>
       <label>
         <input

@@ -1,5 +1,6 @@
+import json
 import test_tabs { BrowserTab, css, open_tab }
-import ./helpers { start_paste, summary }
+import ./helpers { open_example, start_paste, summary }
 
 with test_tabs
 
@@ -128,4 +129,45 @@ test "the boxes follow the guess until one is changed, and then both stay until 
   tab.click("Cancel")
   start_paste(tab, "1,2")
   expect boxes(tab) == [false, false]
+}
+
+// Copies a table, and pastes it over an example, into the dialog or else into a cell.
+fn expect_copied_back(name: Str, through_clipboard: fn(Str) -> Text) {
+  tab = open_tab("/")
+  tab.store(
+    :local,
+    "board",
+    `{"couriers":["Lou"],"orders":[NAME],"cells":[[{"minutes":2}]]}`.replace(
+      "NAME",
+      json.encode(name),
+    ),
+  )
+  tab.click("Copy table")
+  copied = tab.copied() else ""
+  expect copied.contains(name)
+  open_example(tab, "Bridge closed")
+  if each(true, false) {
+    start_paste(tab, through_clipboard(copied))
+  } else {
+    tab.paste("Femi to Uma", through_clipboard(copied))
+  }
+
+  tab.click("Replace the table")
+  tab.click("Copy table")
+  expect tab.copied() == copied and summary(tab) == "1 of 1 served in 2 minutes"
+}
+
+test "a copied name keeps its kind of line break" {
+  expect_copied_back(each("Ida\nFlat 2", "Ida\r\nFlat 2", "Ida\rFlat 2"), text => text)
+}
+
+test "a copied name keeps its line break though the clipboard makes it CR LF, as on Windows" {
+  expect_copied_back("Ida\nFlat 2", text => text.replace("\n", "\r\n"))
+}
+
+test "a copied table can be edited in the dialog" {
+  tab = open_tab("/")
+  start_paste(tab, "Courier\tIda\nLou\t2\n")
+  tab.type("Cells", "Courier,Jon\nLou,2\n")
+  expect reading(tab) == "Couriers: Lou. Orders: Jon."
 }
