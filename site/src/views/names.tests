@@ -1,8 +1,10 @@
 // Whether names can be read. These tests need layout, so they run in Chromium.
-import test_tabs { BrowserTab, css, open_tab }
+import test_tabs { BoundingBox, BrowserTab, css, open_tab, role, wait }
 import ./helpers { start_paste }
 
 with test_tabs
+
+const tables = ["#times", "#worksheet", "#force .matrix", "#nearest .matrix"]
 
 fn open_with(couriers: [Text], orders: [Text], width: Int) -> BrowserTab {
   var lines: List<Text> = ["Courier,{orders.join(",")}"]
@@ -23,7 +25,7 @@ test "twelve couriers and twelve order numbers can all be read" {
   couriers = List.filled_by(12, index => "Courier {index + 1}")
   orders = List.filled_by(12, index => "ORD-{482_100 + index}")
   tab = open_with(couriers, orders, each(1280, 390))
-  for table in ["#times", "#worksheet", "#force .matrix", "#nearest .matrix"] {
+  for table in tables {
     expect not tab.overflows_horizontally(css("{table} :is(th, th *)"))
     expect tab.texts(css("{table} th")) == orders + couriers
   }
@@ -31,4 +33,72 @@ test "twelve couriers and twelve order numbers can all be read" {
   expect tab.texts(css("#drawing .name")) == couriers + orders
   expect not tab.overflows_horizontally(css("#drawing .name"))
   expect not tab.overflows_horizontally(css("html"))
+}
+
+// Each name is the stem and one more letter. There's an order too many, so that one goes unserved.
+fn open_named(stem: Str, width: Int) -> BrowserTab {
+  names = List.filled_by(5, index => "{stem}{["M", "W", "Q", "O", "G"][index]}")
+  tab = open_with(names[..4], names, width)
+  tab.click("Force {stem}M to {stem}G")
+  tab.click("Total")
+  tab
+}
+
+// A pixel is allowed for rounding.
+fn is_within(inner: BoundingBox, outer: BoundingBox) -> Bool {
+  inner.x + 1.0 >= outer.x
+    and inner.y + 1.0 >= outer.y
+    and inner.x + inner.width <= outer.x + outer.width + 1.0
+    and inner.y + inner.height <= outer.y + outer.height + 1.0
+}
+
+test "any name of 16 characters is whole, in its own place, and in view beside the couriers" {
+  set_time_limit(5m)
+  stem = each("Maximilian Webe", "W".repeat(15), "WW WWWWWWWWWW W", "🛵".repeat(15))
+  tab = open_named(stem, each(1280, 390))
+  expect not tab.overflows_horizontally(css("html, .panel, .waits, #drawing"))
+  expect not tab.overflows_horizontally(css("th, th span, .person, .person span, .waits td"))
+  for place in [".matrix th", ".person"] {
+    (names, places) = (tab.bounding_boxes(css("{place} .name")), tab.bounding_boxes(css(place)))
+    expect names.size == places.size
+    for index, name in names { expect is_within(name, places[index]) }
+  }
+
+  for table in tables {
+    scroller = css(".scroller:has(:is({table}))")
+    tab.scroll_by(scroller, 5000.0, 0.0)
+    wait(1s)
+    in_view = tab.bounding_box(scroller)
+    last_order = tab.bounding_box(css("{table} thead th:last-of-type .name"))
+    expect is_within(last_order, in_view)
+    for courier in tab.bounding_boxes(css("{table} tbody th")) {
+      expect is_within(courier, in_view) and courier.x + courier.width <= last_order.x + 1.0
+    }
+  }
+}
+
+test "a longer name doesn't widen the page, and hovering or focusing gives it whole" {
+  set_time_limit(5m)
+  stem = each("The Grand Hotel by the river in room ", "W".repeat(120))
+  tab = open_named(stem, each(1280, 390))
+  expect not tab.overflows_horizontally(css("html, .panel, .waits, #drawing"))
+  for target in [
+    "#name-couriers-0",
+    "#name-orders-0",
+    "#worksheet thead th:first-of-type .name",
+    "#drawing .couriers .person:first-of-type .name",
+    "#force tbody tr:first-child th .name",
+    "#nearest .matrix thead th:first-of-type .name",
+  ] {
+    for is_hovering in [true, false] {
+      tab.hover(css("h1"))
+      tab.press("escape")
+      wait(1s)
+      expect tab.count(role(:tooltip)) == 0
+      if is_hovering { tab.hover(css(target)) } else { tab.focus(css(target)) }
+      wait(1s)
+      expect tab.texts(role(:tooltip)) == ["{stem}M"]
+      expect not tab.overflows_horizontally(role(:tooltip))
+    }
+  }
 }
