@@ -5,7 +5,7 @@ customer didn't get the nearest courier. It has no server, and keeps your table 
 written in Stet, whose pages are experimental, and has only been tried in Chromium.
 
     stet run --watch    # serves the page, and prints its address
-    stet test           # runs the tests, two of which need Chromium
+    stet test           # runs the tests, a few of which need Chromium
     stet prove          # proves the claims
     stet release        # writes the site to site/dist
 
@@ -29,9 +29,9 @@ another tab changes it. If an entry is unfinished, the key drops that first.
 - A table has 1 to 12 couriers and 1 to 12 orders, and a time is 0 to 999 whole minutes. Anything else
   is refused with the reason, and so is a blank or repeated name. Names are compared exactly, apart
   from spaces around them. So "Sam" and "sam" are two people, as are any other names that only look alike.
-- A name of up to 16 characters is shown whole in every table and drawing, on a laptop and on a phone.
-  A longer one may be shortened, and then hovering or focusing gives it whole. A table may scroll
-  sideways in its panel, with the couriers' names staying in view. The page itself never does.
+- Every name is shown whole in every table and drawing, on a laptop and on a phone, and wraps if it
+  must. A table may scroll sideways in its panel, with the couriers' names staying in view. The page
+  itself never does.
 - One table is saved. A reload forgets Undo, and an entry that isn't finished.
 - A saved table that breaks these rules is set aside, and the page opens on its first example. It says
   so until you dismiss the message or change the table. A name of only zero-width characters still
@@ -108,6 +108,7 @@ They're about values, and not about what's on the screen. These are only tested:
 - **Splitting pasted text into cells,** that a good paste is accepted, and that the dialog passes on
   what its two boxes say.
 - **That a copied table is read back the same,** which is tried on random tables with awkward names.
+- **That names are whole and in view,** which is measured in Chromium at 1280 and 390 pixels wide.
 - Which customer the answer is for, and saving, Undo and playback.
 
 The method is also tested against trying every plan, on random tables of up to 6 by 6.

@@ -86,15 +86,32 @@ h1, h2, h3, p { margin: 0; }
   .two-panels { grid-template-columns: minmax(0, 1fr); }
 }
 
-.scroller { overflow-x: auto; scroll-padding-inline-start: 6.5rem; }
+/* A name is never cut short. It takes the room that it needs, and wraps if its place has less. */
+.name {
+  display: block;
+  width: max-content;
+  max-width: var(--name-width);
+  line-height: 1.15;
+  overflow-wrap: anywhere;
+  white-space: normal;
+}
+
+/* There's always room for a courier's name and an order's, side by side. */
+.scroller {
+  --name-width: min(15rem, 50cqi - 2.25rem);
+
+  container-type: inline-size;
+  overflow-x: auto;
+  scroll-padding-inline-start: calc(min(15rem, 50% - 2.25rem) + 0.6rem);
+}
+
 [role="tablist"] { flex-wrap: wrap; row-gap: 0; }
+[role="tab"] { max-width: 100%; height: auto; white-space: normal; }
 
 /* Every table of couriers by orders has this look. */
 .matrix {
   display: table;
   width: 100%;
-  min-width: calc(var(--columns) * 2.9rem + 6rem);
-  table-layout: fixed;
   border: 0;
   border-collapse: separate;
   border-spacing: 0;
@@ -104,40 +121,37 @@ h1, h2, h3, p { margin: 0; }
 .matrix tr { background: none; }
 .matrix :where(th, td) { padding: 0; border: 0; text-align: center; vertical-align: middle; white-space: nowrap; }
 .matrix thead tr { height: var(--head-height); }
-.matrix thead td:first-child { width: clamp(4rem, 9vw, 6.5rem); }
 .matrix tbody tr { height: var(--row-height); }
 
 .matrix th {
-  overflow: hidden;
   background: none;
   color: var(--foreground);
   font-size: 0.9rem;
   font-weight: 600;
-  text-overflow: ellipsis;
 }
 
 .matrix th.muted { color: var(--muted-foreground); font-style: italic; font-weight: 400; }
-
-.matrix thead th > span {
-  display: block;
-  max-height: 2.2em;
-  padding-inline: 2px;
-  overflow: hidden;
-  line-height: 1.1;
-  overflow-wrap: normal;
-  text-overflow: ellipsis;
-  white-space: normal;
-}
+.matrix thead th { width: calc(100% / var(--columns)); min-width: 2.9rem; padding-inline: 0.2rem; }
+.matrix thead .name { margin-inline: auto; }
+.matrix tbody .name { margin-inline-start: auto; }
 
 /* The couriers' names stay in view while a wide table scrolls. */
-.matrix tbody th {
+.matrix tr > :first-child {
   position: sticky;
   left: 0;
   z-index: 2;
+  min-width: clamp(4rem, 9vw, 6.5rem);
   padding-inline-end: 0.6rem;
   background: var(--card);
   text-align: end;
 }
+
+/* A laptop then has room for twelve order numbers. */
+.many-orders .matrix thead th { font-size: 0.8rem; }
+.many-orders .matrix tr > :first-child { min-width: 4rem; }
+
+/* Only the names set the columns' widths, so that they stay still as the numbers change. */
+.matrix :is(td.cell, tfoot td) { max-width: 0; }
 
 :where(.matrix) td.cell { border: 1.5px solid var(--card); }
 .cell { position: relative; border-radius: 0.5rem; background-color: var(--cell); font-size: 1.05rem; }

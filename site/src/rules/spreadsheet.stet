@@ -284,8 +284,8 @@ fn time_cell(cell: Cell) -> Text {
 }
 
 // A text box turns each CR into LF, and a Windows clipboard turns each LF into CR LF. Either would
-// change a copied name that has a line break. So if the box holds just what `write_board` wrote, this
-// returns that as it was pasted, and otherwise the box's text with LF for every line break.
+// change a copied name that has a line break. So if the box holds just what `write_board` wrote,
+// this returns that as it was pasted, and otherwise the box's text with LF for every line break.
 pub fn text_to_read(in_box: Str, last_paste: Str) -> Text {
   shown = with_line_feeds(in_box)
   is_as_written = last_paste.starts_with("{corner_text}\t")

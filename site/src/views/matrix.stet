@@ -9,14 +9,14 @@ pub view Matrix(label: Str, cell: view(Pair, Minutes)) {
         <tr>
           <td></td>
           for order, name in desk.board.orders key order {
-            <th scope="col"><span>{name}</span></th>
+            <th scope="col"><span class="name">{name}</span></th>
           }
         </tr>
       </thead>
       <tbody>
         for courier, name in desk.board.couriers key courier {
           <tr>
-            <th scope="row">{name}</th>
+            <th scope="row"><span class="name">{name}</span></th>
             for order, entry in desk.times.rows[courier] key order {
               if entry is some(minutes) {
                 cell(Pair { courier, order }, minutes)

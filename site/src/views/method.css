@@ -17,7 +17,7 @@
 
 .stage {
   display: grid;
-  grid-template-columns: minmax(0, 1fr) minmax(0, 24rem);
+  grid-template-columns: minmax(0, 1fr) fit-content(50%);
   gap: 0 1rem;
   align-items: start;
 }

@@ -15,7 +15,12 @@ pub view PairsDrawing(board: Board, best: Plan, before: Worksheet, step: Step) {
   live pairs = if @is_finished { step.sheet.real_pairs() } else { step.sheet.pairs }
   live rows = if @is_finished { board.couriers.size } else { step.sheet.side }
 
-  <div id="drawing" role="img" aria-label={description(board, @pairs.list())}>
+  <div
+    id="drawing"
+    role="img"
+    aria-label={description(board, @pairs.list())}
+    style.--rows="{step.sheet.side}"
+  >
     <div class="side couriers">
       <small>"Couriers"</small>
       for row in 0..@rows {
@@ -24,16 +29,12 @@ pub view PairsDrawing(board: Board, best: Plan, before: Worksheet, step: Step) {
           class.paired={@pairs.is_busy(row)}
           class.stand-in={row >= board.couriers.size}
         >
-          <span class="name">{name_at(board.couriers, row)}</span>
+          <span class="caption"><span class="name">{name_at(board.couriers, row)}</span></span>
           <span class="disc"><Icon name={icons.bike}/></span>
         </div>
       }
     </div>
-    <svg
-      viewBox="0 0 100 {step.sheet.side * 100}"
-      preserveAspectRatio="none"
-      style.--rows="{step.sheet.side}"
-    >
+    <svg viewBox="0 0 100 {step.sheet.side * 100}" preserveAspectRatio="none">
       if not @is_finished {
         for zero in step.sheet.zeros() key (zero.courier, zero.order) {
           <path
@@ -62,10 +63,9 @@ pub view PairsDrawing(board: Board, best: Plan, before: Worksheet, step: Step) {
           class.stand-in={column >= board.orders.size}
         >
           <span class="disc"><Icon name={icons.utensils}/></span>
-          <span class="name">
-            {name_at(board.orders, column)}
+          <span class="caption">
+            <span class="name">{name_at(board.orders, column)}</span>
             if @is_finished {
-              " "
               <Wait
                 wait={@pairs.wait(board.times(), column)}
                 usual={best.wait(board.times(), column)}

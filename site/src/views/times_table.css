@@ -6,7 +6,7 @@
   text-align: end;
 }
 
-.margin { width: 2.1rem; }
+.margin { min-width: 2.1rem; }
 .remove { color: var(--muted-foreground); opacity: 0.6; }
 .remove:is(:hover, :focus-visible) { opacity: 1; }
 .remove:disabled { opacity: 0.2; }
@@ -24,8 +24,13 @@ input,
   color: inherit;
   font: inherit;
   text-align: inherit;
-  text-overflow: ellipsis;
 }
+
+thead th { position: relative; }
+th input { position: absolute; inset: 0; height: 100%; }
+tbody th input { padding-inline-end: 0.6rem; }
+th input:not(:focus) { color: transparent; }
+th:focus-within .name { opacity: 0; }
 
 .cell > * { height: calc(var(--row-height) - 3px); }
 .cell button { cursor: crosshair; }

@@ -4,7 +4,7 @@ import icons { Icon }
 import extra/data_table/cells
 import widgets/shortcuts
 import ../desk
-import ../rules/board { Cell, Side }
+import ../rules/board { Board, Cell, Side }
 import ../rules/times { Pair }
 
 pub view TimesTable(is_crossing: Bool) {
@@ -18,7 +18,7 @@ pub view TimesTable(is_crossing: Bool) {
       <tr>
         <td class="corner">"Order →"<br/>"Courier ↓"</td>
         for order, name in desk.board.orders key order {
-          <th scope="col"><NameField side={:orders} index={order} name={name}/></th>
+          <NameCell scope="col" side={:orders} index={order} name={name}/>
         }
         <td class="margin"></td>
       </tr>
@@ -26,7 +26,7 @@ pub view TimesTable(is_crossing: Bool) {
     <tbody>
       for courier, name in desk.board.couriers key courier {
         <tr>
-          <th scope="row"><NameField side={:couriers} index={courier} name={name}/></th>
+          <NameCell scope="row" side={:couriers} index={courier} name={name}/>
           for order, cell in desk.board.cells[courier] key order {
             <TimeCell
               pair={Pair { courier, order }}
@@ -53,13 +53,36 @@ pub view TimesTable(is_crossing: Bool) {
 
 pub fn focus_name(side: Side, index: Size) { Window.focus("name-{side.name}-{index}") }
 
-view NameField(side: Side, index: Size, name: Str) {
-  <Field
-    id="name-{side.name}-{index}"
-    aria-label="Name of {side.noun} {index + 1}"
-    text={name}
-    on.entry={desk.change(board => board.rename(side, index, value))}
-  />
+// A field can't wrap or widen its column, so the name is drawn under it until it has the focus.
+view NameCell(side: Side, index: Size, name: Str, ...th) {
+  // The column follows the typing, or else it would move under the click that finishes the entry.
+  var typed: Text? = none
+  live shown = if @typed is some(typed) {
+    name_if_entered(desk.board, side, index, typed)
+  } else {
+    name
+  }
+
+  // Undo drops an entry without an input event, but its key comes up.
+  <th
+    on.input={@typed = field_of(event.handle)?.value}
+    on.keyup={@typed = field_of(event.handle)?.value}
+    on.focusout={@typed = none}
+    ...
+  >
+    <span class="name" aria-hidden="true">{@shown}</span>
+    <Field
+      id="name-{side.name}-{index}"
+      aria-label="Name of {side.noun} {index + 1}"
+      text={name}
+      on.entry={desk.change(board => board.rename(side, index, value))}
+    />
+  </th>
+}
+
+fn name_if_entered(take board: Board, side: Side, index: Size, typed: Str) -> Text {
+  board.rename(side, index, typed) catch _ {}
+  board.names(side)[index]
 }
 
 view RemoveButton(side: Side, index: Size, name: Str) {

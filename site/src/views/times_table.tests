@@ -171,3 +171,13 @@ test "a name with a line break isn't mistaken for an unfinished entry" {
   tab.press_in("Name of order 1", "ctrl+z")
   expect tab.value("Name of order 1") == "Priya"
 }
+
+test "Undo can take away the very column whose name is being typed" {
+  tab = open_tab("/")
+  tab.click("Add order")
+  tab.type("Name of order 6", "Uma")
+  tab.press("ctrl+z")
+  expect tab.texts(css("#times thead .name")).last() == "Order 6"
+  tab.press("ctrl+z")
+  expect tab.texts(css("#times thead .name")) == ["Priya", "Quinn", "Rosa", "Sam", "Tom"]
+}

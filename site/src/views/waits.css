@@ -6,10 +6,26 @@ dl > div { display: block; padding-inline-start: 0.65rem; border-inline-start: 4
 dt { color: var(--plan); font-weight: 700; }
 dd { margin: 0; }
 
-.waits { --row-background: var(--card); container-type: inline-size; overflow-wrap: normal; }
-.waits :global(:is(th, td)) { padding: 0.35rem 0.4rem; min-width: 0; }
+.waits {
+  --row-background: var(--card);
+  --name-width: 27cqi;
 
-.delivery { display: flex; align-items: center; gap: 0.4rem; font-size: 0.8rem; line-height: 1.35; }
+  container-type: inline-size;
+  overflow-wrap: normal;
+}
+
+.waits :global(:is(th, td)) { padding: 0.35rem 0.4rem; min-width: 0; }
+.waits :global(th) { white-space: normal; }
+
+.delivery {
+  display: flex;
+  flex-wrap: wrap;
+  align-items: center;
+  gap: 0 0.4rem;
+  font-size: 0.8rem;
+  line-height: 1.35;
+  overflow-wrap: anywhere;
+}
 
 .bar {
   flex: none;

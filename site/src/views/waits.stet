@@ -47,7 +47,7 @@ pub view Waits(rival: Plan, title: Str) {
     >
       view cell(row, field) {
         match field {
-          "customer" => <b>{row.customer}</b>
+          "customer" => <b class="name">{row.customer}</b>
           "harm" => <EffectBadge effect={effect_of(row.best.wait, row.rival.wait)}/>
           else => {
             <Bar class="best" delivery={row.best} longest={@longest}/>

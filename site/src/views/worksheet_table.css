@@ -1,4 +1,4 @@
-.margin { width: clamp(2rem, 6vw, 3.4rem); }
+.margin { min-width: clamp(2rem, 6vw, 3.4rem); max-width: 0; }
 tfoot td { height: 2rem; }
 
 .cut {

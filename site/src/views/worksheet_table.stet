@@ -22,7 +22,7 @@ pub view WorksheetTable(board: Board, before: Worksheet, step: Step) {
         <td></td>
         for column in 0..step.sheet.side {
           <th scope="col" class.muted={column >= board.orders.size}>
-            <span>{name_at(board.orders, column)}</span>
+            <span class="name">{name_at(board.orders, column)}</span>
           </th>
         }
         <td class="margin"></td>
@@ -32,7 +32,7 @@ pub view WorksheetTable(board: Board, before: Worksheet, step: Step) {
       for row in 0..step.sheet.side {
         <tr>
           <th scope="row" class.muted={row >= board.couriers.size}>
-            {name_at(board.couriers, row)}
+            <span class="name">{name_at(board.couriers, row)}</span>
           </th>
           for column in 0..step.sheet.side {
             <WorksheetCell

@@ -1,6 +1,6 @@
 // Whether names can be read. These tests need layout, so they run in Chromium.
-import test_tabs { BoundingBox, BrowserTab, css, open_tab, role, wait }
-import ./helpers { start_paste }
+import test_tabs { BoundingBox, BrowserTab, css, open_tab, wait }
+import ./views/helpers { start_paste }
 
 with test_tabs
 
@@ -52,11 +52,18 @@ fn is_within(inner: BoundingBox, outer: BoundingBox) -> Bool {
     and inner.y + inner.height <= outer.y + outer.height + 1.0
 }
 
-test "any name of 16 characters is whole, in its own place, and in view beside the couriers" {
+test "any name is whole, in its own place, and in view beside the couriers" {
   set_time_limit(5m)
-  stem = each("Maximilian Webe", "W".repeat(15), "WW WWWWWWWWWW W", "🛵".repeat(15))
+  stem = each(
+    "Maximilian Webe",
+    "W".repeat(15),
+    "WW WWWWWWWWWW W",
+    "🛵".repeat(15),
+    "The Grand Hotel by the river in room ",
+    "W".repeat(120),
+  )
   tab = open_named(stem, each(1280, 390))
-  expect not tab.overflows_horizontally(css("html, .panel, .waits, #drawing"))
+  expect not tab.overflows_horizontally(css("html, .panel, .waits, #drawing, #customers"))
   expect not tab.overflows_horizontally(css("th, th span, .person, .person span, .waits td"))
   for place in [".matrix th", ".person"] {
     (names, places) = (tab.bounding_boxes(css("{place} .name")), tab.bounding_boxes(css(place)))
@@ -77,28 +84,28 @@ test "any name of 16 characters is whole, in its own place, and in view beside t
   }
 }
 
-test "a longer name doesn't widen the page, and hovering or focusing gives it whole" {
-  set_time_limit(5m)
-  stem = each("The Grand Hotel by the river in room ", "W".repeat(120))
-  tab = open_named(stem, each(1280, 390))
-  expect not tab.overflows_horizontally(css("html, .panel, .waits, #drawing"))
-  for target in [
-    "#name-couriers-0",
-    "#name-orders-0",
-    "#worksheet thead th:first-of-type .name",
-    "#drawing .couriers .person:first-of-type .name",
-    "#force tbody tr:first-child th .name",
-    "#nearest .matrix thead th:first-of-type .name",
-  ] {
-    for is_hovering in [true, false] {
-      tab.hover(css("h1"))
-      tab.press("escape")
-      wait(1s)
-      expect tab.count(role(:tooltip)) == 0
-      if is_hovering { tab.hover(css(target)) } else { tab.focus(css(target)) }
-      wait(1s)
-      expect tab.texts(role(:tooltip)) == ["{stem}M"]
-      expect not tab.overflows_horizontally(role(:tooltip))
-    }
+test "a long name stays within the paste dialog on a phone" {
+  tab = open_tab("/")
+  tab.resize(390, 800)
+  start_paste(tab, ",{"W".repeat(120)} / Ana,4")
+  expect not tab.overflows_horizontally(css("dialog, dialog form"))
+}
+
+test "the arrows never leave the focus in a cell that's behind the couriers' names" {
+  set_time_limit(2m)
+  tab = open_named("Maximilian Webe", 390)
+  tab.focus(css("#time-0-4"))
+  for order in reverse 0..4 {
+    tab.press("left")
+    names = tab.bounding_box(css("#times .corner"))
+    expect tab.bounding_box(css("#time-0-{order}")).x + 1.0 >= names.x + names.width
   }
+}
+
+test "the click that finishes a name doesn't miss, whether the name is accepted or refused" {
+  set_time_limit(2m)
+  tab = open_tab("/")
+  tab.type(each("Name of courier 1", "Name of order 1"), each("Maximilian Weber", "", "Rosa"))
+  tab.click("Remove order Quinn")
+  expect tab.count(css("#times thead th")) == 4
 }
