@@ -1,4 +1,4 @@
-import test_tabs { css, open_tab }
+import test_tabs { BrowserTab, css, open_tab, wait }
 import ./views/helpers { enter, open_example, summary }
 
 with test_tabs
@@ -68,4 +68,21 @@ test "the page still works if nothing can be saved" {
   enter(tab, "Dev to Tom", "7")
   enter(tab, "Ben to Priya", "7")
   expect summary(tab) == "5 of 5 served in 48 minutes"
+}
+
+const unreadable_message = "Your saved table couldn't be read, so this is the first example."
+const two_sams = `{"couriers":["A"],"orders":["Sam","Sam"],"cells":[[{},{}]]}`
+
+fn open_unreadable() -> BrowserTab {
+  tab = open_tab("/")
+  tab.store(:local, "board", two_sams)
+  tab.reload()
+  tab
+}
+
+test "the page says that a saved table couldn't be read, until the table is changed" {
+  tab = open_unreadable()
+  expect summary(tab) == "5 of 5 served in 51 minutes" and tab.is_visible(unreadable_message)
+  enter(tab, "Ben to Priya", "7")
+  expect not tab.is_visible(unreadable_message)
 }
