@@ -34,12 +34,13 @@ test "two tabs share the table, and neither can undo the other's work" {
   expect first.is_disabled("Undo")
 }
 
-test "a saved table that breaks the rules is set aside" {
+test "a saved table that breaks the rules is set aside, and the page says so" {
   tab = open_tab("/")
   tab.store(
     :local,
     "board",
     each(
+      "not JSON",
       `{"couriers":["A"],"orders":["B"],"cells":[[]]}`,
       `{"couriers":["A"],"orders":["B"],"cells":[[{"minutes":-1}]]}`,
       `{"couriers":["A"],"orders":["B"],"cells":[[{}]],"forced":{"courier":0,"order":0}}`,
@@ -52,14 +53,14 @@ test "a saved table that breaks the rules is set aside" {
     ),
   )
   tab.reload()
-  expect summary(tab) == "5 of 5 served in 51 minutes"
+  expect summary(tab) == "5 of 5 served in 51 minutes" and tab.is_visible(unreadable_message)
 }
 
 test "a saved table that keeps the rules is opened, even if a courier has a customer's name" {
   tab = open_tab("/")
   tab.store(:local, "board", `{"couriers":["Sam"],"orders":["Sam"],"cells":[[{"minutes":2}]]}`)
   tab.reload()
-  expect summary(tab) == "1 of 1 served in 2 minutes"
+  expect summary(tab) == "1 of 1 served in 2 minutes" and not tab.is_visible(unreadable_message)
 }
 
 test "the page still works if nothing can be saved" {
@@ -85,4 +86,36 @@ test "the page says that a saved table couldn't be read, until the table is chan
   expect summary(tab) == "5 of 5 served in 51 minutes" and tab.is_visible(unreadable_message)
   enter(tab, "Ben to Priya", "7")
   expect not tab.is_visible(unreadable_message)
+}
+
+test "a first visit has no such message" { expect not open_tab("/").is_visible(unreadable_message) }
+
+test "the message outlasts time and all that leaves the table alone" {
+  tab = open_unreadable()
+  enter(tab, "Ben to Priya", "soon")
+  for button in ["Next", "Copy table", "Copy answer", "Copy table", "Paste", "Cancel"] {
+    tab.click(button)
+  }
+
+  tab.hover(css("h1"))
+  wait(1h)
+  expect tab.is_visible(unreadable_message) and tab.stored(:local, "board") == two_sams
+}
+
+test "the message goes when it's dismissed, or at any change, even one that can't be saved" {
+  tab = open_unreadable()
+  tab.set_storage_full(each(false, true))
+  expect tab.is_visible(unreadable_message)
+  button = each("OK", "Dismiss", "Add order", "Remove courier Ana", "Force Ana to Priya")
+  tab.click(button)
+  expect not tab.is_visible(unreadable_message)
+}
+
+test "the message follows what another tab saves" {
+  (first, second) = (open_tab("/"), open_tab("/"))
+  enter(first, "Ben to Priya", "7")
+  second.store(:local, "board", two_sams)
+  expect first.is_visible(unreadable_message)
+  enter(second, "Dev to Tom", "7")
+  expect not first.is_visible(unreadable_message)
 }
