@@ -22,6 +22,15 @@ pub live forced = @board.forced.map(pair => solve_forced(@times, pair, @best.pla
 pub live can_undo = @history.can_undo()
 pub live can_redo = @history.can_redo()
 
+// Stopping this task takes its message away. After a change, `found` has a value even if saving
+// failed.
+task tell_of_unreadable_table {
+  run while @saved.is_unreadable and @saved.found is none
+
+  message = "Your saved table couldn't be read, so this is the first example."
+  _ = await toasts.show_with_button(message, "OK", kind: :warning, duration: 0s)
+}
+
 // Makes a change to the board, or else says why it was refused and returns false.
 pub fn change(make_change: fn(edit Board) fails Refusal) -> ignorable Bool {
   var changed = copy @board

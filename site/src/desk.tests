@@ -111,11 +111,14 @@ test "the message goes when it's dismissed, or at any change, even one that can'
   expect not tab.is_visible(unreadable_message)
 }
 
-test "the message follows what another tab saves" {
-  (first, second) = (open_tab("/"), open_tab("/"))
+test "the message only shows in a tab that's on the first example, until another tab saves" {
+  first = open_tab("/")
   enter(first, "Ben to Priya", "7")
-  second.store(:local, "board", two_sams)
-  expect first.is_visible(unreadable_message)
-  enter(second, "Dev to Tom", "7")
-  expect not first.is_visible(unreadable_message)
+  second = open_unreadable()
+  expect summary(first) == "5 of 5 served in 49 minutes"
+    and not first.is_visible(unreadable_message)
+  expect second.is_visible(unreadable_message)
+  enter(first, "Dev to Tom", "7")
+  expect summary(second) == "5 of 5 served in 48 minutes"
+    and not second.is_visible(unreadable_message)
 }
