@@ -110,3 +110,9 @@ expect needs_nothing("0,2\n0,3") == [true, false] and needs_nothing("1,2\n4,3") 
 
 expect story(read_board("7")).last()?.detail
   == "The zeros only chose the pairs. Their real times come to 7 minutes. Every order is served."
+
+test "when real pairs move to make room for a stand-in's, only that one is said to hold a place" {
+  told = story(read_board("Courier,Priya,Sam\nAna,4,5\nBen,4,x\nCleo,9,9"))
+  expect told.first_where(step => step.title == "Make room for Cleo")?.detail
+    == "Cleo has no zero in a free column. So Cleo takes Stand-in 1, while Ben moves to Priya and Ana moves to Sam, still on a zero. That makes 3 of 3 pairs. Cleo's pair with Stand-in 1 only holds a place."
+}
