@@ -1,6 +1,6 @@
 import ../rules/examples { Example }
 import ../rules/forcing { solve_forced }
-import ../rules/helpers { SmallCount, random_times }
+import ../rules/helpers { SmallCount, csv_of, random_times }
 import ../rules/hungarian { solve }
 import ../rules/spreadsheet { read_board }
 import ../rules/times { Pair }
@@ -115,4 +115,35 @@ test "when real pairs move to make room for a stand-in's, only that one is said 
   told = story(read_board("Courier,Priya,Sam\nAna,4,5\nBen,4,x\nCleo,9,9"))
   expect told.first_where(step => step.title == "Make room for Cleo")?.detail
     == "Cleo has no zero in a free column. So Cleo takes Stand-in 1, while Ben moves to Priya and Ana moves to Sam, still on a zero. That makes 3 of 3 pairs. Cleo's pair with Stand-in 1 only holds a place."
+}
+
+test "a match ends by naming just those of its pairs that only hold a place" (
+  couriers: SmallCount,
+  orders: SmallCount,
+  seed: u32,
+) {
+  times = random_times(couriers, orders, seed)
+  (steps, told) = (solve(times).steps, story(read_board(csv_of(times))))
+  for index, step in steps {
+    if step.move is not :pair { continue }
+    ending = told[index].detail.cut_text("That makes").1 else panic("a match counts its pairs")
+    var holders = 0
+    for Pair { courier, order } in step.sheet.pairs.list() {
+      is_new = steps[index - 1].sheet.pairs.couriers[order] != courier
+      is_real = courier < couriers and order < orders and times.rows[courier][order] is not none
+      rider = if courier < couriers {
+        "Courier {courier + 1}"
+      } else {
+        "Stand-in {courier - couriers + 1}"
+      }
+
+      customer = if order < orders { "Order {order + 1}" } else { "Stand-in {order - orders + 1}" }
+      expect ending.contains("{rider}'s pair with {customer} only holds a place")
+        == (is_new and not is_real)
+      if is_new and not is_real { holders += 1 }
+    }
+
+    // Besides the count of pairs, there's a sentence for each of those and no other.
+    expect ending.bytes.count(byte => byte == '.') == 1 + holders
+  }
 }
