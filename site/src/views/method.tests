@@ -82,7 +82,10 @@ test "when the crosses cost an order, M is shown, and its pair is dropped at the
   expect tab.has_text(css(".narration"), "the crosses are going to cost an order")
   step_on(tab, 2)
   expect joined(tab, "placeholder") == ["Pax-Wedding"]
-  expect tab.has_text(css(".narration"), "only holds a place")
+  expect tab.has_text(
+    css(".narration"),
+    "Pax's pair with Wedding only holds a place, since its cell is crossed out.",
+  )
   step_on(tab, 1)
   expect joined(tab, "pair") == ["Max (van)-Office", "Noor-Tess", "Otto-Zoe"]
   expect tab.texts(css("#drawing .wait")) == ["not served", "18 min", "9 min", "12 min"]

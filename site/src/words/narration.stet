@@ -68,11 +68,7 @@ fn pair(board: Board, before: Worksheet, after: Worksheet) -> Narration {
   (row, column) = moves[0]
   (courier, order) = (name_at(board.couriers, row), name_at(board.orders, column))
   progress = "That makes {after.pairs.served()} of {after.side.with_noun("pair", "pairs")}."
-  caveat = if moves.all(((r, c)) => after.times.allows(r, c)) {
-    ""
-  } else {
-    " A pair with a stand-in, or on a crossed-out cell, only holds a place. Nobody is sent."
-  }
+  caveat = moves.map(((r, c)) => place_holding(board, after, r, c)).join("")
 
   if moves.size == 1 {
     return Narration {
@@ -87,6 +83,15 @@ fn pair(board: Board, before: Worksheet, after: Worksheet) -> Narration {
     title: "Make room for {courier}",
     detail: "{courier} has no zero in a free column. So {courier} takes {order}, while {listed(others)}, still on a zero. {progress}{caveat}",
   }
+}
+
+// Returns a sentence to add if this pair only holds a place, and nothing if it's a real one.
+fn place_holding(board: Board, sheet: Worksheet, row: Size, column: Size) -> Text {
+  if sheet.times.allows(row, column) { return "" }
+  (courier, order) = (name_at(board.couriers, row), name_at(board.orders, column))
+  is_crossed = row < board.couriers.size and column < board.orders.size
+  reason = if is_crossed { ", since its cell is crossed out" } else { "" }
+  " {courier}'s pair with {order} only holds a place{reason}."
 }
 
 // Returns each row that moved and its new column. The newcomer is first, and each of the others was
