@@ -1,6 +1,6 @@
 import random
 import test_tabs { BrowserTab, css, open_tab, role }
-import ./helpers { enter }
+import ./helpers { enter, start_paste }
 
 with test_tabs
 
@@ -77,4 +77,15 @@ test "the answer can be copied" {
   expect tab.copied()
     == "Sam did get the nearest courier\n"
       + "Sam waits 11 minutes for Ana. Nobody who can take this order is nearer."
+}
+
+test "a copied answer says plainly who is no longer served" {
+  tab = open_tab("/")
+  start_paste(tab, "Courier,Priya,Sam / Ana,4,3")
+  tab.click("Replace the table")
+  tab.click(role(:tab, "Priya"))
+  tab.click("Copy answer")
+  expect (tab.copied() else "").contains(
+    "\n- Priya gets Ana: now served\n- Sam is no longer served\n"
+  )
 }
