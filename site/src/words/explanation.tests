@@ -15,7 +15,7 @@ test "a courier is kept for a customer who has nobody else" {
     "Ana is nearest, 1 minute away, but goes to Sam. Priya waits 6 minutes for Ben.",
     "If Ana went to Priya, then at best:",
     "- Priya gets Ana: 5 min sooner",
-    "- Sam gets nobody: no longer served",
+    "- Sam is no longer served",
     "Only 1 order could be served, rather than 2.",
   ]
 }
@@ -25,10 +25,12 @@ test "an unserved customer is told who was served instead" {
     "Ana is nearest, 5 minutes away, but goes to Priya. Sam isn't served.",
     "If Ana went to Sam, then at best:",
     "- Sam gets Ana: now served",
-    "- Priya gets nobody: no longer served",
+    "- Priya is no longer served",
     "The total wait would rise from 4 to 5 minutes.",
   ]
 }
+
+expect answer(",Priya,Sam\nnobody,4,5", 1)[3] == "- Sam gets nobody: now served"
 
 test "a tie is called a tie" {
   expect answer(",Priya,Sam\nAna,4,5\nBen,6,7", 1).last()
@@ -95,7 +97,12 @@ fn plain_answer(times: Times, best: Plan, rival: Plan, asking: Size) -> List<Tex
 
   for order in 0..times.orders {
     if best.couriers[order] == rival.couriers[order] { continue }
-    line = "- Order {order + 1} gets {sent_to(rival, order)}: {change(before[order], after[order])}"
+    line = if after[order] is some(now) {
+      "- Order {order + 1} gets {sent_to(rival, order)}: {change(before[order], now)}"
+    } else {
+      "- Order {order + 1} is no longer served"
+    }
+
     lines.insert(if order == asking { 3 } else { lines.size }, line)
   }
 
@@ -115,15 +122,15 @@ fn plain_verdict(times: Times, best: Plan, rival: Plan) -> Text {
   }
 }
 
-fn change(before: Int?, after: Int?) -> Text {
+fn change(before: Int?, now: Int) -> Text {
   was = before else return "now served"
-  now = after else return "no longer served"
   if now == was { return "no change" }
   "{(now - was).abs()} min {if now < was { "sooner" } else { "longer" }}"
 }
 
 fn sent_to(plan: Plan, order: Size) -> Text {
-  plan.couriers[order].map(courier => "Courier {courier + 1}") else "nobody"
+  plan.couriers[order].map(courier => "Courier {courier + 1}")
+    else panic("nobody is named as a courier")
 }
 
 fn in_words(minutes: Int) -> Text { minutes.with_noun("minute", "minutes") }
