@@ -124,7 +124,8 @@ pub fn Explanation.plain_text(self) -> Text {
   if @alternative is some(alternative) {
     lines.push(alternative.premise)
     for it in alternative.knock_ons {
-      lines.push("- {it.customer} gets {it.courier}: {effect_text(it.effect)}")
+      link = if it.effect is :stranded { "is" } else { "gets {it.courier}:" }
+      lines.push("- {it.customer} {link} {effect_text(it.effect)}")
     }
 
     lines.push(alternative.verdict)
