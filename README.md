@@ -124,4 +124,5 @@ The page uses Stet's look, icons, tabs, menus, dialog, toasts, tooltips, shortcu
 extra/data_table for the tables of waits. The tables of couriers by orders don't use that package's
 views. Its grid edits the fixed fields of a record, while here the columns are the analyst's own data,
 with headings that she edits, and the worksheet has lines drawn across its cells. They do use its
-`cells` rules for the arrow keys.
+`cells` rules for the arrow keys. Copy table uses csv's writer in place of its `clipboard_text`, which
+writes a blank as `""` when a name in that row has a comma.

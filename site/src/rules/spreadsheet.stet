@@ -79,6 +79,8 @@ fn has_text(row: Row) -> Bool {
 }
 
 fn likely_headings(lines: [Row]) -> Headings {
+  claim result.has_order_names == has_names(lines) and result.has_courier_names == has_names(lines)
+
   is_named = has_names(lines)
   Headings { has_order_names: is_named, has_courier_names: is_named }
 }
