@@ -12,12 +12,14 @@ written in Stet, whose pages are experimental, and has only been tried in Chromi
 ## Using it
 
 1. **Enter the minutes** that each courier needs for each order, paste them from a spreadsheet, or
-   open an example. To rule out a pairing, type `x` or use **Cross out**. To keep a table, use
-   **Copy table**. Then pick a customer, to get an answer that you can copy into a reply.
+   open an example. To rule out a pairing, type `x` or use **Cross out**. To say who was really sent,
+   type a star after the time or use **Mark sent**. To keep a table, use **Copy table**. Then pick a
+   customer, to get an answer that you can copy into a reply.
 2. **Watch the method** subtract minimums, match zeros, cover them and adjust the table, while the
    pairs change beside it. `P` plays or pauses, and `N` and `B` step forward and back.
 3. **Force one pairing,** and replay to see who waits longer. Each cell shows what it would cost.
 4. **Compare with nearest-first dispatch,** customer by customer.
+5. **Compare with the real dispatch,** in the same way.
 
 Every change to the table can be undone, by the button or `Ctrl+Z`, until the page is reloaded or
 another tab changes it. If an entry is unfinished, the key drops that first.
@@ -32,30 +34,53 @@ another tab changes it. If an entry is unfinished, the key drops that first.
 - Every name is shown whole in every table and drawing, on a laptop and on a phone, and wraps if it
   must. A table may scroll sideways in its panel, with the couriers' names staying in view. The page
   itself never does.
+- When a step of the replay pairs a cell, the worksheet scrolls sideways to show it, and the page stays
+  still. If several pairs move, that's the cell of the courier for whom room is made.
 - One table is saved. A reload forgets Undo, and an entry that isn't finished.
 - A saved table that breaks these rules is set aside, and the page opens on its first example. It says
   so until you dismiss the message or change the table. A name of only zero-width characters still
   loads, since the page used to accept one.
 - A blank cell counts as crossed out. Crossing out the forced pairing releases it.
-- If several plans are equally good, the page shows one. If sending the nearest courier would have
-  been just as good, the customer's answer says that it's a tie.
+- If several plans are equally good, the page shows one. With no marks, if sending the nearest courier
+  would have been just as good, the customer's answer says that it's a tie.
 - In the working, a crossed-out cell is priced at M, a million minutes, and stand-ins make the table
   square. A pair on either is drawn dashed, only holds a place, and is never part of the answer.
+
+### Marks, and the real dispatch
+
+- A mark says that a courier was really sent to an order, and is drawn as a star. A new mark takes off
+  any other in its row or column. A blank or crossed-out cell can't be marked, and a marked cell that
+  becomes one loses its mark for good. Through any other edit, including a new time that's typed
+  without a star, a mark stays with its courier and order. Marks are saved with the table.
+- Once any cell is marked, the marks are the real dispatch, and an unmarked order wasn't served.
+- Of the best plans, the whole page then uses one that changes the fewest customers' couriers from the
+  real dispatch. Becoming served or unserved is a change. The replay breaks the tie in a step of its
+  own, if it has to. Forcing and nearest-first otherwise ignore the marks.
+- **With marks, an answer tells what really happened.** If the customer could have had a nearer
+  courier, it gives the best plan that sends a nearest one, and lists its changes from the real
+  dispatch. A tie goes to the plan with the fewest changes, and then to the nearest courier who's listed
+  first. That courier is the one whom the answer names.
+- Such an answer ends with a finding: that every best plan gives the customer a nearest courier, that
+  some do, or that none does. A best plan that leaves the customer unserved is one that doesn't.
+- **Force it and replay** breaks its ties toward the best plan, as any forcing does. So it may end on
+  other pairs than the answer lists, with as many served and the same total.
 
 ### Pasting and copying
 
 - **Two boxes decide where a paste's names are:** "First row has order names" and "First column has
   courier names". They start on a guess, which can be wrong, so check the names that the dialog lists.
-  The guess is both on, unless the first cell of the first row that isn't blank is a number or a cross.
-  Once you change a box, both stay as you set them until the dialog closes.
+  The guess is both on, unless the first cell of the first row that isn't blank is a number or a cross,
+  with or without a star. Once you change a box, both stay as you set them until the dialog closes.
+- A star straight after a time, as in `9*`, marks it. A star without a time is refused, and so is a
+  paste with two stars for one courier or order. A star in a name is just part of the name.
 - A side without names is numbered. With both boxes on, the corner is ignored, whatever it holds.
 - Blank rows are skipped if the couriers have names, and so are any above a row of order names.
   Otherwise a blank row above the last filled one is a courier with no times, if it's as wide as the
   grid, and the rest are skipped.
 - **Copy table** gives tab-separated cells, with "Courier" in the corner, names along both sides, x for a
-  cross and nothing for a blank. Pasting that gives the same table back, apart from the forced pairing
-  and any time that's hidden under a cross. The one exception is an old table with a name of only
-  zero-width characters, which a paste treats as blank.
+  cross, nothing for a blank and a star for a mark. Pasting that gives the same table back, apart from
+  the forced pairing and any time that's hidden under a cross. The one exception is an old table with a
+  name of only zero-width characters, which a paste treats as blank.
 - A copied name that a spreadsheet would run as a formula, such as `=1+1`, gets a `'` before it. Pasting
   tab-separated cells takes such a mark off, and also one before a number, as in `'007`.
 
