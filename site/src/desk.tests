@@ -56,6 +56,19 @@ test "a saved table that breaks the rules is set aside, and the page says so" {
   expect summary(tab) == "5 of 5 served in 51 minutes" and tab.is_visible(unreadable_message)
 }
 
+test "a saved table is set aside if someone has two marks, or a marked cell can't be used" {
+  text = each(
+    `{"couriers":["A"],"orders":["B","C"],"cells":[[MARKED,MARKED]]}`,
+    `{"couriers":["A","B"],"orders":["C"],"cells":[[MARKED],[MARKED]]}`,
+    `{"couriers":["A"],"orders":["B"],"cells":[[{"is_marked":true}]]}`,
+    `{"couriers":["A"],"orders":["B"],"cells":[[{"minutes":2,"is_crossed":true,"is_marked":true}]]}`,
+  )
+  tab = open_tab("/")
+  tab.store(:local, "board", text.replace("MARKED", `{"minutes":2,"is_marked":true}`))
+  tab.reload()
+  expect summary(tab) == "5 of 5 served in 51 minutes" and tab.is_visible(unreadable_message)
+}
+
 test "a saved table that keeps the rules is opened, even if a courier has a customer's name" {
   tab = open_tab("/")
   tab.store(:local, "board", `{"couriers":["Sam"],"orders":["Sam"],"cells":[[{"minutes":2}]]}`)

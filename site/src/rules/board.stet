@@ -1,6 +1,8 @@
-// The table as the analyst has entered it, with its names and the pairing that she has forced.
+// The table as the analyst has entered it, with its names, the pairing that she has forced, and her
+// marks for who was really sent.
 import json { Json }
 import unicode
+import ./plan { Plan, is_allowed }
 import ./times { Minutes, Pair, Times, max_count, max_minutes }
 
 pub table Side | noun: Str | title: Str {
@@ -13,7 +15,7 @@ pub spec fn Side.opposite(self) -> Side {
 }
 
 // Crossing a cell out keeps its minutes, so that they come back if it's restored.
-pub data Cell { minutes: Minutes? = none, is_crossed: Bool = false }
+pub data Cell { minutes: Minutes? = none, is_crossed: Bool = false, is_marked: Bool = false }
 pub Cell is Json
 
 // A blank cell can't be used, any more than a crossed-out one can.
@@ -29,6 +31,7 @@ pub data Refusal { message: Text }
 // The text is this cell's minutes, a cross, or nothing.
 pub spec fn Cell.is_written_as(self, text: Str) -> Bool {
   trimmed = unicode.trim(text)
+  if @is_marked { return false }
   if @minutes is some(minutes) { return not @is_crossed and parsed_int(trimmed) == minutes }
   if @is_crossed { trimmed is "x" | "X" | "×" | "✕" | "-" } else { trimmed.is_empty() }
 }
@@ -68,6 +71,19 @@ pub type Board {
       and pair.order < @orders.size
       and @cells[pair.courier][pair.order].usable_minutes() is not none
   }
+  // A marked cell can be used, and no courier or order has two marks.
+  // allow(slow-guard): a board is at most 12 by 12.
+  claim every courier, row in @cells {
+    every order, cell in row {
+      if cell.is_marked {
+        cell.usable_minutes() is not none
+          and (every other in 0..@orders.size { other == order or not row[other].is_marked })
+          and every other in 0..@couriers.size {
+            other == courier or not @cells[other][order].is_marked
+          }
+      }
+    }
+  }
 
 pub Board is Json
 
@@ -104,15 +120,39 @@ pub fn Board.times(self) -> Times {
   Times { couriers: @couriers.size, orders: @orders.size, rows }
 }
 
-// Everyone keeps their place, and every other cell is as it was. The forced pairing stays, unless
-// it can no longer be used.
+// Returns what really happened, or none if no cell is marked. An unmarked order wasn't served.
+pub fn Board.real_dispatch(self) -> Plan? {
+  claim if result is some(plan) { plan.served() > 0 and is_allowed(@times(), plan) }
+  claim every courier, row in @cells {
+    every order, cell in row {
+      cell.is_marked == (result is some(plan) and plan.couriers[order] == courier)
+    }
+  }
+
+  var plan = Plan.empty(@orders.size)
+  for order in 0..@orders.size {
+    if @courier_sent_to(order) is some(courier) { plan.assign(courier, order) }
+  }
+
+  if plan.served() == 0 { none } else { plan }
+}
+
+pub fn Board.courier_sent_to(self, order: Size) -> Size? {
+  @cells.find_where(row => row[order].is_marked)
+}
+
+// Everyone keeps their place, and every other cell is as it was, except that a mark here takes off
+// any in its row or column. The forced pairing stays, unless it can no longer be used.
 pub spec fn Board.differs_only_at(self, before: Board, pair: Pair) -> Bool {
   @couriers == before.couriers
     and @orders == before.orders
     and (every courier in 0..@couriers.size {
       every order in 0..@orders.size {
+        was = before.cells[courier][order]
+        is_displaced = @cells[pair.courier][pair.order].is_marked
+          and (courier == pair.courier or order == pair.order)
         (courier == pair.courier and order == pair.order)
-          or @cells[courier][order] == before.cells[courier][order]
+          or @cells[courier][order] == Cell { ..was, is_marked: was.is_marked and not is_displaced }
       }
     })
     and @forced
@@ -125,24 +165,33 @@ pub spec fn Board.differs_only_at(self, before: Board, pair: Pair) -> Bool {
 
 fn Board.set_cell(edit self, pair: Pair, cell: Cell) {
   if @forced == pair and cell.usable_minutes() is none { @forced = none }
-  @cells[pair.courier][pair.order] = cell
+  is_marked = cell.is_marked and cell.usable_minutes() is not none
+  if is_marked {
+    for edit other in @cells[pair.courier] { other.is_marked = false }
+    for edit row in @cells { row[pair.order].is_marked = false }
+  }
+
+  @cells[pair.courier][pair.order] = Cell { ..cell, is_marked }
 }
 
 pub fn Board.type_in(edit self, pair: Pair, text: Str) {
   claim succeeds == read_cell(text) succeeds
   claim if fails { identical(self, old self) } else { @differs_only_at(old self, pair) }
   claim if read_cell(text) returns entry {
+    was = (old @cells)[pair.courier][pair.order]
     @cells[pair.courier][pair.order]
       == if entry.is_crossed {
-        Cell { ..(old @cells)[pair.courier][pair.order], is_crossed: true }
+        Cell { minutes: was.minutes, is_crossed: true, is_marked: false }
+      } else if entry.is_blank() {
+        Cell {}
       } else {
-        entry
+        Cell { ..entry, is_marked: entry.is_marked or was.is_marked }
       }
   }
 
-  typed = read_cell(text)
-  minutes = if typed.is_crossed { @cells[pair.courier][pair.order].minutes } else { typed.minutes }
-  @set_cell(pair, Cell { ..typed, minutes })
+  (typed, cell) = (read_cell(text), @cells[pair.courier][pair.order])
+  minutes = if typed.is_crossed { cell.minutes } else { typed.minutes }
+  @set_cell(pair, Cell { ..typed, minutes, is_marked: typed.is_marked or cell.is_marked })
 }
 
 pub fn Board.toggle_cross(edit self, pair: Pair) {
@@ -150,9 +199,40 @@ pub fn Board.toggle_cross(edit self, pair: Pair) {
   claim @cells[pair.courier][pair.order].minutes == (old @cells)[pair.courier][pair.order].minutes
   claim @cells[pair.courier][pair.order].is_crossed
     != (old @cells)[pair.courier][pair.order].is_crossed
+  claim not @cells[pair.courier][pair.order].is_marked
 
   cell = @cells[pair.courier][pair.order]
   @set_cell(pair, Cell { ..cell, is_crossed: not cell.is_crossed })
+}
+
+pub fn Board.toggle_mark(edit self, pair: Pair) {
+  spec was = (old @cells)[pair.courier][pair.order]
+  claim fails == (was.is_crossed or was.minutes is none)
+  claim if fails {
+    identical(self, old self)
+  } else {
+    @differs_only_at(old self, pair)
+      and @cells[pair.courier][pair.order] == Cell { ..was, is_marked: not was.is_marked }
+  }
+
+  cell = @cells[pair.courier][pair.order]
+  if cell.usable_minutes() is none {
+    reason = if cell.is_crossed { "is crossed out" } else { "is blank" }
+    fail Refusal {
+      message: "{@couriers[pair.courier]} to {@orders[pair.order]} {reason}, so it can't be marked as sent.",
+    }
+  }
+
+  @set_cell(pair, Cell { ..cell, is_marked: not cell.is_marked })
+}
+
+pub fn Board.clear_marks(edit self) {
+  claim identical(self, Board { ..old self, cells: @cells })
+  claim every courier, row in old @cells {
+    every order, was in row { @cells[courier][order] == Cell { ..was, is_marked: false } }
+  }
+
+  @cells = @cells.map(row => row.map(cell => Cell { ..cell, is_marked: false }))
 }
 
 pub fn Board.force(edit self, choice: Pair?) {

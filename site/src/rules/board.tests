@@ -45,3 +45,52 @@ test "a thirteenth order is refused" {
   for _ in 2..12 { board.add(:orders) }
   expect board.add(:orders) fails Refusal { message: "The table has room for 12 orders." }
 }
+
+// Returns a board of three by three, with 5 minutes in every cell, and these cells marked.
+fn marked_board(marks: [(Size, Size)]) -> Board {
+  var board = Board()
+  for side in [Side.couriers, Side.couriers, Side.orders, Side.orders] { board.add(side) }
+  for courier in 0..3 {
+    for order in 0..3 { board.type_in(Pair { courier, order }, "5") }
+  }
+
+  for (courier, order) in marks { board.toggle_mark(Pair { courier, order }) }
+  board
+}
+
+fn sent(board: Board) -> List<Size?>? { board.real_dispatch()?.couriers }
+
+test "a new mark takes off any other in its row or column, and a second pick takes it off" {
+  expect sent(marked_board([(0, 1), (1, 2), (2, 0)])) == [2, 0, 1]
+  expect sent(marked_board([(0, 1), (1, 2), (2, 0), (0, 2)])) == [2, none, 0]
+  expect sent(marked_board([(0, 1), (0, 1)])) is none
+}
+
+test "a cell that's blanked or crossed out loses its mark for good, and can't be marked" {
+  var board = marked_board([(1, 1), (2, 0)])
+  text = each(some(""), some("x"), none)
+  if text is some(typed) { board.type_in(corner, typed) } else { board.toggle_cross(corner) }
+  expect board.toggle_mark(corner) fails Refusal { .. }
+  if text == "" { board.type_in(corner, "5") } else { board.toggle_cross(corner) }
+  expect board == marked_board([(2, 0)])
+}
+
+test "a mark stays with its people through other edits, until one of them goes" {
+  var board = marked_board([(1, 1), (2, 0)])
+  board.type_in(corner, "20")
+  board.rename(:couriers, 1, "Ben")
+  board.force(Pair { courier: 1, order: 0 })
+  board.add(:orders)
+  board.remove(:couriers, 0)
+  expect sent(board) == [1, 0, none, none]
+  board.remove(:orders, 0)
+  expect sent(board) == [0, none, none]
+  board.remove(:couriers, 0)
+  expect sent(board) is none
+}
+
+test "clearing the marks leaves the times" {
+  var board = marked_board([(1, 1), (2, 0)])
+  board.clear_marks()
+  expect board == marked_board([])
+}
