@@ -15,6 +15,7 @@
   --best: light-dark(#0b7261, #58d1b8);
   --nearest: light-dark(#bb4318, #ff9a70);
   --forced: light-dark(#6a41c2, #bda2ff);
+  --real: light-dark(#1d56b8, #8db8ff);
   --best-tint: color-mix(in srgb, var(--best) 16%, var(--card));
 
   --line: light-dark(#f0a800, #e0a020);

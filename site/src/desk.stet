@@ -17,6 +17,7 @@ live saved = storage.slot("board", Example.dinner_rush.board(), on.outside_chang
 
 pub live board = @saved.value
 pub live times = @board.times()
+pub live real = @board.real_dispatch()
 pub live best = solve(@times)
 pub live forced = @board.forced.map(pair => solve_forced(@times, pair, @best.plan))
 pub live can_undo = @history.can_undo()

@@ -7,11 +7,12 @@ import ../rules/examples { Example }
 import ../rules/spreadsheet { write_board }
 import ../words/comparison { score_text }
 import ./copying
+import ./mark { Mark }
 import ./paste_dialog { PasteDialog }
-import ./times_table { TimesTable, focus_name }
+import ./times_table { Mode, TimesTable, focus_name }
 
 pub view Editor() {
-  var is_crossing = false
+  var mode = Mode.typing
   var pasted: Text? = none
   live blanks = desk.board.cells.sum(row => row.count(cell => cell.is_blank()))
 
@@ -24,18 +25,55 @@ pub view Editor() {
   }
 
   if @pasted is some(pasted) { <PasteDialog pasted={pasted} on.close={@pasted = none}/> }
+  <Toolbar mode={edit @mode} on.ask_to_paste={@pasted = ""}/>
   <div class="panel">
-    <div class="row">
-      <div class="segmented" role="group" aria-label="What a click on a cell does">
-        <button aria-pressed={not @is_crossing} on.click={@is_crossing = false}>
-          <Icon name={icons.pencil}/>"Type minutes"
+    <div class="scroller" on.paste={catch_table(event)}>
+      <TimesTable mode={@mode}/>
+    </div>
+    if @blanks > 0 {
+      <p class="muted">
+        "{@blanks.with_noun("cell is", "cells are")} blank. A blank counts as crossed out until it has a time."
+      </p>
+    }
+    <div class="row foot">
+      for side in Side.all {
+        <button class="small" on.click={add(side)}>
+          <Icon name={icons.plus}/>"Add {side.noun}"
         </button>
-        <button aria-pressed={@is_crossing} on.click={@is_crossing = true}>
-          <Icon name={icons.x}/>"Cross out"
-        </button>
+      }
+      <div class="scores" role="status">
+        <p id="summary"><b>"Best plan: "</b>{score_text(desk.times, desk.best.plan)}</p>
+        if desk.real is some(real) {
+          <p id="real-summary"><Mark/><b>"Real dispatch: "</b>{score_text(desk.times, real)}</p>
+        }
       </div>
+    </div>
+  </div>
+}
+
+view Toolbar(edit mode: Mode, on.ask_to_paste) {
+  <div id="toolbar">
+    <div class="segmented" role="group" aria-label="What a click on a cell does">
+      <button aria-pressed={@mode == :typing} on.click={@mode = :typing}>
+        <Icon name={icons.pencil}/>"Type minutes"
+      </button>
+      <button aria-pressed={@mode == :crossing} on.click={@mode = :crossing}>
+        <Icon name={icons.x}/>"Cross out"
+      </button>
+      <button aria-pressed={@mode == :marking} on.click={@mode = :marking}>
+        <Icon name={icons.star}/>"Mark sent"
+      </button>
+    </div>
+    <div class="tools">
       <button
-        class="icon ghost"
+        class="ghost"
+        disabled={desk.real is none}
+        on.click={desk.change(board => board.clear_marks())}
+      >
+        <Icon name={icons.star_off}/>"Clear marks"
+      </button>
+      <button
+        class="icon ghost end"
         aria-label="Undo"
         data-tip="Undo"
         disabled={not desk.can_undo}
@@ -52,33 +90,15 @@ pub view Editor() {
       >
         <Icon name={icons.redo_2}/>
       </button>
-      <div class="row end">
-        <button class="ghost" on.click={@pasted = ""}>
-          <Icon name={icons.clipboard_paste}/>"Paste"
-        </button>
-        <button class="ghost" on.click={copying.copy_text("table", write_board(desk.board))}>
-          <Icon name={icons.clipboard}/>"Copy table"
-        </button>
-        <ExampleMenu/>
-      </div>
     </div>
-    <div class="scroller" on.paste={catch_table(event)}>
-      <TimesTable is_crossing={@is_crossing}/>
-    </div>
-    if @blanks > 0 {
-      <p class="muted">
-        "{@blanks.with_noun("cell is", "cells are")} blank. A blank counts as crossed out until it has a time."
-      </p>
-    }
-    <div class="row foot">
-      for side in Side.all {
-        <button class="small" on.click={add(side)}>
-          <Icon name={icons.plus}/>"Add {side.noun}"
-        </button>
-      }
-      <p id="summary" role="status">
-        <b>"Best plan: "</b>{score_text(desk.times, desk.best.plan)}
-      </p>
+    <div class="tools transfers">
+      <button class="ghost" on.click={on.ask_to_paste()}>
+        <Icon name={icons.clipboard_paste}/>"Paste"
+      </button>
+      <button class="ghost" on.click={copying.copy_text("table", write_board(desk.board))}>
+        <Icon name={icons.clipboard}/>"Copy table"
+      </button>
+      <ExampleMenu/>
     </div>
   </div>
 }

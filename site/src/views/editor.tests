@@ -1,5 +1,7 @@
 import test_tabs { css, open_tab }
-import ./helpers { enter, open_example, start_paste, summary }
+import ./helpers {
+  enter, mark, mark_dinner_rush, marks, open_example, real_summary, start_paste, summary,
+}
 
 with test_tabs
 
@@ -86,4 +88,57 @@ test "a copied table comes back whole after an example has replaced it" {
   expect couriers.flat_map(courier => orders.map(order => tab.value("{courier} to {order}")))
     == ["4", "✕", "", "", "7", "2"]
   expect summary(tab) == "2 of 3 served in 6 minutes"
+}
+
+test "marks follow a new mark, Undo, a new time, a cross, a removal and a reload" {
+  tab = open_tab("/")
+  mark_dinner_rush(tab)
+  mark(tab, ["Ana to Sam"])
+  expect marks(tab) == ["Ana to Sam", "Ben to Rosa", "Cleo to Quinn", "Eli to Tom"]
+  expect real_summary(tab) == "4 of 5 served in 57 minutes"
+  tab.click("Undo")
+  expect real_summary(tab) == "5 of 5 served in 71 minutes"
+  enter(tab, "Ben to Rosa", "20")
+  expect real_summary(tab) == "5 of 5 served in 68 minutes"
+  tab.click("Cross out")
+  for _ in 0..2 { tab.click("Cross out Ben to Rosa") }
+  expect real_summary(tab) == "4 of 5 served in 48 minutes"
+  tab.click("Remove courier Ana")
+  tab.reload()
+  expect real_summary(tab) == "3 of 5 served in 44 minutes"
+  expect marks(tab) == ["Cleo to Quinn", "Dev to Sam", "Eli to Tom"]
+  mark(tab, ["Dev to Quinn"])
+  expect tab.is_visible("Dev to Quinn is crossed out, so it can't be marked as sent.")
+  expect marks(tab) == ["Cleo to Quinn", "Dev to Sam", "Eli to Tom"]
+}
+
+test "a second pick unmarks a cell, and so does blanking it, after which it can't be marked" {
+  tab = open_tab("/")
+  mark(tab, ["Ana to Sam", "Ben to Tom", "Ana to Sam"])
+  expect marks(tab) == ["Ben to Tom"]
+  enter(tab, "Ben to Tom", "")
+  mark(tab, ["Ben to Tom"])
+  expect tab.is_visible("Ben to Tom is blank, so it can't be marked as sent.")
+  enter(tab, "Ben to Tom", "20")
+  expect marks(tab) == [] and real_summary(tab) is none
+}
+
+test "Clear marks takes them all off, in one step" {
+  tab = open_tab("/")
+  expect tab.is_disabled("Clear marks")
+  mark_dinner_rush(tab)
+  tab.click("Clear marks")
+  expect marks(tab) == [] and summary(tab) == "5 of 5 served in 51 minutes"
+  tab.click("Undo")
+  expect real_summary(tab) == "5 of 5 served in 71 minutes"
+}
+
+test "the toolbar is one row on a laptop" {
+  set_time_limit(2m)
+  tab = open_tab("/")
+  tab.resize(each(1024, 1280), 800)
+  buttons = tab.bounding_boxes(css("#toolbar button"))
+  middle = buttons[0].y + buttons[0].height / 2.0
+  expect buttons.size == 9 and buttons.all(it => it.y < middle < it.y + it.height)
+  expect not tab.overflows_horizontally(css("html, #toolbar"))
 }

@@ -32,7 +32,7 @@ tbody th input { padding-inline-end: 0.6rem; }
 th input:not(:focus) { color: transparent; }
 th:focus-within .name { opacity: 0; }
 
-.cell > * { height: calc(var(--row-height) - 3px); }
+.cell > :is(input, button) { height: calc(var(--row-height) - 3px); }
 .cell button { cursor: crosshair; }
 input:hover, .cell button:hover { box-shadow: inset 0 0 0 2px var(--hatch); }
 input:focus, .cell button:focus-visible { outline: 2px solid var(--foreground); outline-offset: -2px; }
@@ -40,3 +40,5 @@ input::placeholder { font-size: 0.8rem; opacity: 0.6; }
 
 .cell { transition: background-color 0.3s; }
 .chosen { background-color: var(--best); color: var(--card); font-weight: 700; }
+.marked { box-shadow: inset 0 0 0 2px var(--real), inset 0 0 0 4px var(--card); font-weight: 700; }
+.cell.marked :hover { box-shadow: none; }

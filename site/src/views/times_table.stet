@@ -1,4 +1,5 @@
-// The table in which the analyst enters names and minutes, and crosses pairings out.
+// The table in which the analyst enters names and minutes, crosses pairings out and marks who was
+// sent.
 import browser
 import icons { Icon }
 import extra/data_table/cells
@@ -6,8 +7,12 @@ import widgets/shortcuts
 import ../desk
 import ../rules/board { Board, Cell, Side }
 import ../rules/times { Pair }
+import ./mark { Mark }
 
-pub view TimesTable(is_crossing: Bool) {
+// What a click on a cell does.
+pub type Mode = typing | crossing | marking
+
+pub view TimesTable(mode: Mode) {
   <table
     class="matrix"
     id="times"
@@ -32,7 +37,7 @@ pub view TimesTable(is_crossing: Bool) {
               pair={Pair { courier, order }}
               cell={cell}
               label="{name} to {desk.board.orders[order]}"
-              is_crossing={is_crossing}
+              mode={mode}
             />
           }
           <td><RemoveButton side={:couriers} index={courier} name={name}/></td>
@@ -96,28 +101,45 @@ view RemoveButton(side: Side, index: Size, name: Str) {
   </button>
 }
 
-view TimeCell(pair: Pair, cell: Cell, label: Str, is_crossing: Bool) {
-  <td class="cell" class.crossed={cell.is_crossed} class.chosen={desk.best.plan.has(pair)}>
-    if is_crossing {
-      <button
-        class="plain"
-        aria-label="Cross out {label}"
-        aria-pressed={cell.is_crossed}
-        on.click={desk.change(board => board.toggle_cross(pair))}
-      >
-        {cell_text(cell)}
-      </button>
-    } else {
-      <Field
+view TimeCell(pair: Pair, cell: Cell, label: Str, mode: Mode) {
+  live mark_id: HtmlName? = if cell.is_marked { "mark-{pair.courier}-{pair.order}" } else { none }
+
+  <td
+    class="cell"
+    class.crossed={cell.is_crossed}
+    class.chosen={desk.best.plan.has(pair)}
+    class.marked={cell.is_marked}
+  >
+    match mode {
+      :typing => <Field
         id="time-{pair.courier}-{pair.order}"
         aria-label={label}
+        aria-describedby={@mark_id}
         inputmode="numeric"
         placeholder="min"
         text={cell_text(cell)}
         on.entry={desk.change(board => board.type_in(pair, value))}
         on.keydown={move_focus(pair, event)}
       />
+      :crossing => <button
+        class="plain"
+        aria-label="Cross out {label}"
+        aria-describedby={@mark_id}
+        aria-pressed={cell.is_crossed}
+        on.click={desk.change(board => board.toggle_cross(pair))}
+      >
+        {cell_text(cell)}
+      </button>
+      :marking => <button
+        class="plain"
+        aria-label="Mark {label}"
+        aria-pressed={cell.is_marked}
+        on.click={desk.change(board => board.toggle_mark(pair))}
+      >
+        {cell_text(cell)}
+      </button>
     }
+    if @mark_id is some(id) { <Mark id={id}/> }
   </td>
 }
 

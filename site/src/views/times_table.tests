@@ -1,7 +1,7 @@
 // The edits are proved in rules/. This tests that each control makes the right one.
 import random
 import test_tabs { BrowserTab, css, open_tab }
-import ./helpers { enter }
+import ./helpers { enter, mark, marks }
 
 with test_tabs
 
@@ -11,12 +11,17 @@ type Place = Size
 type Edit =
   | type_in(Place, Place, Int)
   | cross_out(Place, Place)
+  | mark(Place, Place)
   | add(Side)
   | remove(Side, Place)
   | reload
 
 // The model finds a cell by its people's names, so nothing in it can shift.
-data Model { names: List<List<Text>>, entries: Map<Text, Text> = Map() }
+data Model {
+  names: List<List<Text>>,
+  entries: Map<Text, Text> = Map(),
+  sent: List<(Text, Text)> = [],
+}
 
 fn Model.name(self, side: Side, place: Place) -> Text {
   names = @names[Int(side)]
@@ -55,6 +60,16 @@ fn apply(tab: BrowserTab, edit model: Model, change: Edit, fresh: Str) {
       tab.click("Cross out {label}")
       tab.click("Type minutes")
       model.entries[label] = "✕"
+      model.sent.retain(((courier, customer)) => "{courier} to {customer}" != label)
+    }
+    :mark(row, column) => {
+      label = model.label(row, column)
+      mark(tab, [label])
+      if (model.entries.get(label) else "✕") == "✕" { return }
+      picked = (model.name(:couriers, row), model.name(:orders, column))
+      is_new = not model.sent.has(picked)
+      model.sent.retain(other => other.0 != picked.0 and other.1 != picked.1)
+      if is_new { model.sent.push(picked) }
     }
     :add(side) => {
       model.names[Int(side)].push(fresh)
@@ -66,6 +81,7 @@ fn apply(tab: BrowserTab, edit model: Model, change: Edit, fresh: Str) {
       name = model.name(side, place)
       tab.click("Remove {side.noun} {name}")
       model.names[Int(side)].retain(other => other != name)
+      model.sent.retain(other => other.0 != name and other.1 != name)
     }
     :reload => tab.reload()
   }
@@ -80,6 +96,9 @@ fn expect_shown(tab: BrowserTab, model: Model) {
       solved.push(model.entries.get(label) else "✕")
     }
   }
+
+  expect marks(tab).sorted()
+    == model.sent.map(((courier, customer)) => "{courier} to {customer}").sorted()
 
   // This table is drawn from the times that the rules are given.
   expect tab.texts(css("#nearest .matrix .cell")) == solved
@@ -103,14 +122,24 @@ test "each time stays with its people through every kind of edit" {
   ])
 }
 
+test "each mark stays with its people through every kind of edit" {
+  set_time_limit(120s)
+  try_edits([
+    :mark(0, 2), :mark(1, 1), :add(:couriers), :mark(2, 2), :type_in(2, 0, 7), :mark(2, 0),
+    :type_in(1, 1, 8), :remove(:orders, 0), :reload, :mark(1, 1), :remove(:couriers, 0),
+    :cross_out(0, 1),
+  ])
+}
+
 // Draws from the first few kinds of edit.
-fn random_edit(edit rng: random.Rng, kinds: Int = 5) -> Edit {
+fn random_edit(edit rng: random.Rng, kinds: Int = 6) -> Edit {
   (row, column, side) = (Size(rng.below(6)), Size(rng.below(6)), Side.all[rng.below(2)])
   match rng.below(kinds) {
     0 => :type_in(row, column, rng.below(1000))
     1 => :cross_out(row, column)
     2 => :add(side)
     3 => :remove(side, row)
+    4 => :mark(row, column)
     else => :reload
   }
 }
@@ -130,7 +159,7 @@ test "from any field, the keys for Undo and Redo go back and forth through every
   tab = open_tab("/")
   var model = paste_table(tab)
   for index in 0..8 {
-    (before, chosen) = (copy model, random_edit(edit rng, kinds: 4))
+    (before, chosen) = (copy model, random_edit(edit rng, kinds: 5))
     apply(tab, edit model, chosen, "New {index}")
     if model == before { continue }
     changes.push(Change { before, after: model, presses: if chosen is :add(_) { 2 } else { 1 } })
