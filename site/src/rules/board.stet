@@ -28,10 +28,14 @@ pub fn Cell.is_blank(self) -> Bool { @minutes is none and not @is_crossed }
 // Why a change wasn't made, in words for the analyst.
 pub data Refusal { message: Text }
 
-// The text is this cell's minutes, a cross, or nothing.
+// The text is this cell's minutes, with a star if it's marked, or else a cross or nothing.
 pub spec fn Cell.is_written_as(self, text: Str) -> Bool {
   trimmed = unicode.trim(text)
-  if @is_marked { return false }
+  if @is_marked {
+    number = trimmed.strip_suffix("*") else return false
+    return @minutes is some(minutes) and not @is_crossed and parsed_int(number) == minutes
+  }
+
   if @minutes is some(minutes) { return not @is_crossed and parsed_int(trimmed) == minutes }
   if @is_crossed { trimmed is "x" | "X" | "×" | "✕" | "-" } else { trimmed.is_empty() }
 }
@@ -46,8 +50,15 @@ pub fn read_cell(text: Str) -> Cell {
   trimmed = unicode.trim(text)
   if trimmed.is_empty() { return Cell {} }
   if trimmed is "x" | "X" | "×" | "✕" | "-" { return Cell { is_crossed: true } }
-  if trimmed.to_int() is some(number) and Minutes.of(number) is some(minutes) {
-    return Cell { minutes }
+  starred = trimmed.strip_suffix("*")
+  if (starred else trimmed).to_int() is some(number) and Minutes.of(number) is some(minutes) {
+    return Cell { minutes, is_marked: starred is not none }
+  }
+
+  if starred is not none {
+    fail Refusal {
+      message: "“{trimmed}” isn't a time. A star goes straight after whole minutes from 0 to {max_minutes}, as in 9*.",
+    }
   }
 
   fail Refusal {

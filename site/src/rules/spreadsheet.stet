@@ -85,16 +85,18 @@ fn likely_headings(lines: [Row]) -> Headings {
   Headings { has_order_names: is_named, has_courier_names: is_named }
 }
 
-// Both sides are taken to have names, unless the very first cell is a number or a cross.
+// Both sides are taken to have names, unless the very first cell is a number or a cross. Stars
+// make no difference, so that a misplaced one is refused, and doesn't turn times into names.
 fn has_names(lines: [Row]) -> Bool {
   claim if lines.first_where(has_text) is some(row) {
     result
-      == (not is_number(row[0]) and every cell: Cell {
-        if cell.is_written_as(row[0]) { cell == Cell {} }
+      == (not is_number(row[0].replace("*", "")) and every cell: Cell {
+        if cell.is_written_as(row[0].replace("*", "")) { cell == Cell {} }
       })
   }
 
-  corner = lines.first_where(has_text)?.first() else return false
+  first = lines.first_where(has_text)?.first() else return false
+  corner = first.replace("*", "")
   if is_number(corner) { return false }
   (read_cell(corner).is_blank()) catch _ { true }
 }
@@ -209,15 +211,34 @@ fn board_of(couriers: [Text], orders: [Text], rows: [Row]) -> Board {
         and board.forced is none
       invariant is_filled_up_to(board, rows, courier, order)
 
-      board.type_in(Pair { courier, order }, cell) catch refusal {
+      pair = Pair { courier, order }
+      entry = read_cell(cell) catch refusal {
         fail Refusal {
           message: "{board.couriers[courier]} to {board.orders[order]}: {refusal.message}",
         }
       }
+
+      if entry.is_marked { refuse_second_star(board, pair) }
+      board.type_in(pair, cell)
     }
   }
 
   board
+}
+
+// A typed star replaces an earlier one, but nothing says which of two pasted ones is right.
+fn refuse_second_star(board: Board, pair: Pair) {
+  if board.cells[pair.courier].any(cell => cell.is_marked) {
+    fail Refusal {
+      message: "{board.couriers[pair.courier]} has two stars, but a courier takes only one order.",
+    }
+  }
+
+  if board.courier_sent_to(pair.order) is not none {
+    fail Refusal {
+      message: "{board.orders[pair.order]} has two stars, but an order gets only one courier.",
+    }
+  }
 }
 
 spec fn are_trimmed(names: [Text], written: [Text]) -> Bool {
@@ -282,7 +303,8 @@ fn name_cell(name: Str) -> Text {
 
 fn time_cell(cell: Cell) -> Text {
   if cell.is_crossed { return "x" }
-  if cell.minutes is some(minutes) { "{minutes}" } else { "" }
+  minutes = cell.minutes else return ""
+  if cell.is_marked { "{minutes}*" } else { "{minutes}" }
 }
 
 // A text box turns each CR into LF, and a Windows clipboard turns each LF into CR LF. Either would

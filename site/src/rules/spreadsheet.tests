@@ -183,6 +183,7 @@ const awkward_pieces: List<Text> = [
   "+",
   "-",
   "@",
+  "*",
   "x",
   "7",
   "007",
@@ -213,9 +214,40 @@ test "a copy is read back with the same names and cells, whatever the names hold
     }
   }
 
+  for _ in 0..rng.below(2 * couriers) {
+    board.type_in(Pair { courier: rng.below(couriers), order: rng.below(orders) }, "7*")
+  }
+
   for _ in 0..rng.below(2 * couriers * orders) {
     board.type_in(Pair { courier: rng.below(couriers), order: rng.below(orders) }, "")
   }
 
   expect read_board(write_board(board)) == board
 }
+
+test "a star after a time marks it, and is copied" {
+  board = read_board(",Ida,Jon\nKit,4,5*\nLou,0*,x".replace(",", each(",", "\t", ";")))
+  expect board.real_dispatch()?.couriers == [1, 0] and board.times() == times_of("4 5 / 0 x")
+  expect write_board(board) == "Courier\tIda\tJon\nKit\t4\t5*\nLou\t0*\tx\n"
+}
+
+test "a second star is refused with that person's name, wherever the two are" {
+  (first, second) = (each(0..9), each(0..9))
+  if first == second { return }
+  cells = List.filled_by(9, at => if at == first or at == second { "5*" } else { "5" })
+  expect problem_with(cells.chunks(3).map(row => row.join(",")).join("\n"))
+    == if first / 3 == second / 3 {
+      "Courier {first / 3 + 1} has two stars, but a courier takes only one order."
+    } else if first % 3 == second % 3 {
+      "Order {first % 3 + 1} has two stars, but an order gets only one courier."
+    } else {
+      "none"
+    }
+}
+
+test "a misplaced star in the first cell doesn't turn a bare grid's times into names" {
+  first = each("x*", "4 *", "4**", "*4", "7.5*")
+  expect problem_with("{first},5\n6,9").starts_with("Courier 1 to Order 1: “{first}” isn't a time.")
+}
+
+expect read_board("*,Sam\nAna,4").orders == ["Sam"]

@@ -123,6 +123,18 @@ test "a second pick unmarks a cell, and so does blanking it, after which it can'
   expect marks(tab) == [] and real_summary(tab) is none
 }
 
+test "a star that's typed after a time marks it, and one without a time is refused" {
+  tab = open_tab("/")
+  enter(tab, "Ana to Sam", "11*")
+  expect marks(tab) == ["Ana to Sam"] and tab.value("Ana to Sam") == "11"
+  enter(tab, "Ben to Sam", "9*")
+  enter(tab, "Ben to Sam", each("*", "x*"))
+  expect tab.has_text(css(".toast"), "A star goes straight after whole minutes")
+  expect marks(tab) == ["Ben to Sam"] and tab.value("Ben to Sam") == "9"
+  tab.click("Undo")
+  expect marks(tab) == ["Ana to Sam"] and tab.value("Ben to Sam") == "✕"
+}
+
 test "Clear marks takes them all off, in one step" {
   tab = open_tab("/")
   expect tab.is_disabled("Clear marks")

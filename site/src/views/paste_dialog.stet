@@ -31,7 +31,7 @@ pub view PasteDialog(pasted: Text, on.close) {
       <h3>"Paste from a spreadsheet"</h3>
       <p class="muted">
         "Put the orders along the top and the couriers down the side, with an x for a pairing "
-        "that's impossible. CSV works too."
+        "that's impossible, and a star after the time of whoever was really sent. CSV works too."
       </p>
       <textarea
         aria-label="Cells"

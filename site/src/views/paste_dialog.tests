@@ -1,6 +1,6 @@
 import json
 import test_tabs { BrowserTab, css, open_tab }
-import ./helpers { open_example, start_paste, summary }
+import ./helpers { marks, open_example, paste_table, real_summary, start_paste, summary }
 
 with test_tabs
 
@@ -170,4 +170,43 @@ test "a copied table can be edited in the dialog" {
   start_paste(tab, "Courier\tIda\nLou\t2\n")
   tab.type("Cells", "Courier,Jon\nLou,2\n")
   expect reading(tab) == "Couriers: Lou. Orders: Jon."
+}
+
+test "a starred time counts as a number for the guess, and is marked" {
+  tab = open_tab("/")
+  start_paste(tab, "4*,5 / 6,9*")
+  expect boxes(tab) == [false, false]
+  tab.click("Replace the table")
+  expect real_summary(tab) == "2 of 2 served in 13 minutes"
+  expect summary(tab) == "2 of 2 served in 11 minutes"
+}
+
+test "two stars for one person are refused, and so is a star without a time" {
+  tab = open_tab("/")
+  for (cells, reason) in [
+    ("4*,5* / 6,9", "Courier 1 has two stars"),
+    ("4*,5 / 6*,9", "Order 1 has two stars"),
+    ("4,x* / 6,9", "Courier 1 to Order 2: “x*” isn't a time."),
+    ("4,* / 6,9", "Courier 1 to Order 2: “*” isn't a time."),
+  ] {
+    start_paste(tab, cells)
+    expect reading(tab).starts_with(reason) and tab.is_disabled("Replace the table")
+    tab.click("Cancel")
+  }
+}
+
+test "a star in a name marks nothing" {
+  tab = open_tab("/")
+  paste_table(tab, "Courier,Sam* / Ana*,4")
+  expect tab.value("Ana* to Sam*") == "4" and marks(tab) == []
+}
+
+test "a copied table comes back with its marks" {
+  tab = open_tab("/")
+  paste_table(tab, "Courier,Priya,Sam / Ana,4,5* / Ben,6*,x")
+  tab.click("Copy table")
+  open_example(tab, "Bridge closed")
+  expect marks(tab) == []
+  paste_table(tab, tab.copied() else "")
+  expect marks(tab) == ["Ana to Sam", "Ben to Priya"]
 }
