@@ -6,8 +6,7 @@ import extra/undo
 
 import ./rules/board { Board, Refusal }
 import ./rules/examples { Example }
-import ./rules/forcing { solve_forced }
-import ./rules/hungarian { solve }
+import ./rules/forcing { solve_closest, solve_forced }
 import ./rules/times { Pair }
 
 var history = undo.History<Board>.new()
@@ -18,7 +17,7 @@ live saved = storage.slot("board", Example.dinner_rush.board(), on.outside_chang
 pub live board = @saved.value
 pub live times = @board.times()
 pub live real = @board.real_dispatch()
-pub live best = solve(@times)
+pub live best = solve_closest(@times, @real)
 pub live forced = @board.forced.map(pair => solve_forced(@times, pair, @best.plan))
 pub live can_undo = @history.can_undo()
 pub live can_redo = @history.can_redo()

@@ -28,19 +28,24 @@ pub table phase_of(move: Move) -> Phase {
   :finish             => :total
 }
 
-var chosen_position: Size = 0
+// This is none for the last step, whose number changes if a mark brings a tie to break.
+var chosen_position: Size? = 0
 pub var is_playing = false
 pub var speed = Speed.normal
 
 pub live steps = desk.forced?.steps else desk.best.steps
-pub live position: Size = min(@chosen_position, @steps.size - 1)
+pub live position: Size = min(@chosen_position else @steps.size, @steps.size - 1)
 pub live step = @steps[@position]
 pub live before = @steps[max(@position, 1) - 1].sheet
 pub live is_at_end = @position == @steps.size - 1
 
+fn choose(wanted: Int) {
+  @chosen_position = if wanted >= @steps.size - 1 { none } else { Size(max(wanted, 0)) }
+}
+
 // Choosing a step by hand pauses the replay there.
 pub fn go_to(wanted: Int) {
-  @chosen_position = wanted.clamp(0, @steps.size - 1)
+  choose(wanted)
   @is_playing = false
 }
 
@@ -82,6 +87,6 @@ task advance {
   restart on @position, @speed
 
   await sleep(@speed.pause)
-  @chosen_position = @position + 1
+  choose(@position + 1)
   if @is_at_end { @is_playing = false }
 }

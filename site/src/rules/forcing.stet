@@ -1,4 +1,4 @@
-// What happens if one courier has to take one order.
+// What happens if one courier has to take one order, and which plan to use when several tie.
 import ./hungarian { Solution, read_off, solve, work_through }
 import ./plan { Plan, is_allowed, is_as_good, is_best, total_minutes }
 import ./times { Minutes, Pair, Times }
@@ -30,13 +30,33 @@ pub fn solve_forced(times: Times, pair: Pair, usual: Plan) -> Solution {
   claim terminates
   claim never panics
 
-  var sheet = Worksheet(without_rivals(times, pair))
+  narrowed = without_rivals(times, pair)
+  solution = solve_closest(narrowed, usual)
+  proof crossing_out_forces(times, pair, narrowed, solution.plan)
+  solution
+}
+
+// Of the best plans, this picks one that changes the fewest customers' couriers from the given
+// plan, if there is one.
+pub fn solve_closest(times: Times, given: read Plan?) -> Solution {
+  claim is_best(times, result.plan) and result.ends_on_plan()
+  claim is_working_of(times, result.steps)
+  claim terminates
+  claim never panics
+
+  var sheet = Worksheet(times)
   var working = Working(sheet)
   work_through(edit sheet, edit working)
-  if break_tie(edit sheet, usual) { working.record(:break_tie, sheet) }
-  solution = read_off(sheet, working)
-  proof crossing_out_forces(times, pair, sheet.times, solution.plan)
-  solution
+  if given is some(usual) and break_tie(edit sheet, usual) { working.record(:break_tie, sheet) }
+  read_off(sheet, working)
+}
+
+// Marks never change how many the best plan serves, or its total.
+pub proof fn marks_cost_nothing(times: Times, real: Plan?) {
+  spec marked = solve_closest(times, real).plan
+  spec unmarked = solve_closest(times, none).plan
+  claim marked.served() == unmarked.served()
+  claim total_minutes(times, marked.couriers) == total_minutes(times, unmarked.couriers)
 }
 
 // Whether a cell shares the pair's courier or its order, but not both.

@@ -60,3 +60,10 @@ pub fn all_plans(times: Times) -> List<Plan> {
 
   plans
 }
+
+// Returns a dispatch that could have happened, however poor, with at least one order served.
+pub fn random_dispatch(times: Times, seed: u32) -> Plan? {
+  var rng = random.new(seed)
+  plans = all_plans(times).filter(plan => plan.served() > 0)
+  if plans.is_empty() { none } else { plans[rng.below(plans.size)] }
+}

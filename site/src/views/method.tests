@@ -1,5 +1,5 @@
 import test_tabs { BrowserTab, css, open_tab }
-import ./helpers { open_example }
+import ./helpers { mark, open_example, paste_table }
 
 with test_tabs
 
@@ -98,4 +98,26 @@ test "stand-ins fill out a short side, and are gone from the answer" {
   tab.click("Total")
   expect tab.texts(css(".couriers .name")) == ["Jo", "Kai", "Lea"]
   expect joined(tab, "pair") == ["Jo-Raj", "Kai-Pia", "Lea-Omar"]
+}
+
+test "the whole page uses the best plan that's closest to the marks, and the replay ends on it" {
+  tab = open_tab("/")
+  paste_table(tab, "Courier,Priya,Sam / Ana,4,5* / Ben,6*,7")
+  tab.click("Total")
+  expect joined(tab, "pair") == ["Ana-Sam", "Ben-Priya"]
+  expect tab.texts(css("#force .usual")) == ["5 best", "6 best"]
+  expect tab.texts(css("#nearest .usual")) == ["5", "6"]
+  tab.click("Back")
+  expect tab.is_visible("Break a tie")
+    and tab.has_text(css(".narration"), "closer to the real dispatch")
+
+  tab.click("Next")
+  mark(tab, ["Ana to Priya", "Ben to Sam"])
+  expect tab.is_disabled("Next") and joined(tab, "pair") == ["Ana-Priya", "Ben-Sam"]
+  expect tab.texts(css("#nearest .usual")) == ["4", "7"]
+
+  // This brings back the step that breaks the tie, and the replay stays at its end.
+  tab.click("Total")
+  mark(tab, ["Ana to Sam", "Ben to Priya"])
+  expect tab.is_disabled("Next") and joined(tab, "pair") == ["Ana-Sam", "Ben-Priya"]
 }

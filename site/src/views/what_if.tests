@@ -1,5 +1,5 @@
 import test_tabs { css, open_tab, role, wait }
-import ./helpers { enter, open_example, summary }
+import ./helpers { enter, mark_dinner_rush, open_example, summary }
 
 with test_tabs
 
@@ -93,4 +93,16 @@ test "a pairing off the diagonal is forced, and marked wherever it's shown" {
   expect tab.texts(css("#drawing .worse")) == ["20 min (+15)", "not served"]
   expect tab.texts(css("#force .badge.danger")) == ["15 min longer"]
   expect tab.texts(css("#force .badge.success")) == ["2 min sooner"]
+}
+
+test "forcing and nearest-first compare with the best plan, whatever is marked" {
+  tab = open_tab("/")
+  mark_dinner_rush(tab)
+  tab.click("Force Ana to Priya")
+  expect tab.texts(css(":is(#force, #nearest) hgroup > *")) == [
+    "Sending Ana to Priya adds 12 minutes",
+    "Rosa and Sam wait longer.",
+    "Nearest-first adds 20 minutes",
+    "Rosa, Sam and Tom wait longer.",
+  ]
 }

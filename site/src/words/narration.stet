@@ -36,7 +36,11 @@ pub fn narrate(board: Board, before: Worksheet, step: Step) -> Narration {
     :adjust(cover) => adjustment(board, cover)
     :break_tie => Narration {
       title: "Break a tie",
-      detail: "Another set of zeros is just as quick, and changes fewer customers' couriers. Use that one, so that the forced pairing is blamed only for what it causes.",
+      detail: if board.forced is none {
+        "Another set of zeros is just as quick, and is closer to the real dispatch. Use that one, so that dispatch isn't blamed for a choice that was just as good."
+      } else {
+        "Another set of zeros is just as quick, and changes fewer customers' couriers. Use that one, so that the forced pairing is blamed only for what it causes."
+      },
     }
     :finish => finish(board, step.sheet)
   }
