@@ -80,6 +80,19 @@ h1, h2, h3, p { margin: 0; }
   overflow-wrap: anywhere;
 }
 
+/* This panel says how to fill a section that has nothing to show yet. */
+.panel.vacant {
+  align-items: center;
+  justify-content: center;
+  gap: 0.5rem;
+  border: 2px dashed var(--hatch);
+  background: none;
+  color: var(--muted-foreground);
+  text-align: center;
+}
+
+.vacant svg { width: 2rem; height: 2rem; color: var(--rival); }
+
 .two-panels { display: grid; grid-template-columns: minmax(0, 8fr) minmax(0, 7fr); gap: 1rem; }
 .many-orders .two-panels { grid-template-columns: minmax(0, 1fr); }
 
@@ -164,6 +177,7 @@ h1, h2, h3, p { margin: 0; }
 
 #force { --rival: var(--forced); }
 #nearest { --rival: var(--nearest); }
+#real { --rival: var(--real); }
 
 .cell.picked { background-color: var(--rival); color: var(--card); font-weight: 700; }
 .cell.usual { box-shadow: inset 0 0 0 2px var(--best), inset 0 0 0 4px var(--card); }

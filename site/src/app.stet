@@ -6,6 +6,7 @@ import ./views/answer { Answer }
 import ./views/editor { Editor }
 import ./views/method { Method }
 import ./views/nearest_first { NearestFirst }
+import ./views/real_dispatch { RealDispatch }
 import ./views/what_if { WhatIf }
 
 // With more orders than this, a table needs the page's whole width.
@@ -34,6 +35,7 @@ view Page() {
     <Chapter id="nearest" number={4} title="Compare with nearest-first dispatch">
       <NearestFirst/>
     </Chapter>
+    <Chapter id="real" number={5} title="Compare with the real dispatch"><RealDispatch/></Chapter>
     <toasts.ToastList/>
     <tooltips.Tooltips/>
   </main>

@@ -1,10 +1,10 @@
 // Whether names can be read. These tests need layout, so they run in Chromium.
 import test_tabs { BoundingBox, BrowserTab, css, open_tab, wait }
-import ./views/helpers { start_paste }
+import ./views/helpers { mark, paste_table, start_paste }
 
 with test_tabs
 
-const tables = ["#times", "#worksheet", "#force .matrix", "#nearest .matrix"]
+const tables = ["#times", "#worksheet", "#force .matrix", "#nearest .matrix", "#real .matrix"]
 
 fn open_with(couriers: [Text], orders: [Text], width: Int) -> BrowserTab {
   var lines: List<Text> = ["Courier,{orders.join(",")}"]
@@ -17,6 +17,7 @@ fn open_with(couriers: [Text], orders: [Text], width: Int) -> BrowserTab {
   tab.resize(width, 800)
   start_paste(tab, lines.join("\n"))
   tab.click("Replace the table")
+  mark(tab, ["{couriers[0]} to {orders[0]}"])
   tab
 }
 
@@ -108,4 +109,29 @@ test "the click that finishes a name doesn't miss, whether the name is accepted 
   tab.type(each("Name of courier 1", "Name of order 1"), each("Maximilian Weber", "", "Rosa"))
   tab.click("Remove order Quinn")
   expect tab.count(css("#times thead th")) == 4
+}
+
+const order_numbers: List<Text> = List.filled_by(12, index => "ORD-{482_100 + index}")
+
+// Each courier is 1 minute from the order in the same place, and 9 from the rest.
+fn open_diagonal(width: Int) -> BrowserTab {
+  rows = List.filled_by(12, row => {
+    times = List.filled_by(12, column => if row == column { "1" } else { "9" })
+    "Courier {row + 1},{times.join(",")}"
+  })
+
+  tab = open_tab("/")
+  tab.resize(width, 800)
+  paste_table(tab, "Courier,{order_numbers.join(",")} / {rows.join(" / ")}")
+  tab
+}
+
+test "every name can be read in the real dispatch of twelve orders" {
+  set_time_limit(3m)
+  tab = open_diagonal(each(1280, 390))
+  mark(tab, ["Courier 1 to ORD-482111"])
+  expect tab.texts(css("#real .rival dd")) == ["1 of 12 served in 9 minutes"]
+  expect tab.texts(css("#real .waits .name")) == order_numbers
+  expect not tab.overflows_horizontally(css("#real :is(.panel, .waits, th, .name, .waits td)"))
+  expect not tab.overflows_horizontally(css("html"))
 }

@@ -16,15 +16,3 @@
 .cell button:is(:hover, :focus-visible) { outline: 2px solid var(--forced); outline-offset: -1px; }
 small { color: var(--muted-foreground); font-size: 0.7rem; font-weight: 400; white-space: nowrap; }
 .picked small { color: inherit; }
-
-.unforced {
-  align-items: center;
-  justify-content: center;
-  gap: 0.5rem;
-  border: 2px dashed var(--hatch);
-  background: none;
-  color: var(--muted-foreground);
-  text-align: center;
-}
-
-.unforced :global(svg) { width: 2rem; height: 2rem; color: var(--forced); }

@@ -27,7 +27,7 @@ pub view WhatIf() {
     if desk.forced is some(solution) and desk.board.forced is some(pair) {
       <Waits rival={solution.plan} title="Sending {pair_text(desk.board, pair)}"/>
     } else {
-      <div class="panel unforced">
+      <div class="panel vacant">
         <Icon name={icons.pin}/>
         <h3>"Nothing is forced"</h3>
         <p>"Pick a cell to see who'd wait longer, and by how much."</p>
