@@ -50,6 +50,13 @@ pub fn Plan.served(self) -> Size {
   @couriers.count(courier => courier is not none)
 }
 
+// How many customers have another courier. Becoming served or unserved counts too.
+pub fn Plan.changes_from(self, other: Plan) -> Size {
+  List
+    .filled_by(@couriers.size, order => order)
+    .count(order => @couriers.get(order) != other.couriers.get(order))
+}
+
 pub fn Plan.total(self, times: Times) -> Int {
   claim result == total_minutes(times, @couriers)
 

@@ -43,16 +43,18 @@ pub fn what_if(times: Times, best: Plan, pair: Pair) -> WhatIf {
 
 pub type Reason = unreachable | got_nearest | passed_over(WhatIf)
 
-// Of several couriers who are equally near, this tries the one who'd be easiest to send.
-pub fn reason_for(times: Times, best: Plan, order: Size) -> Reason {
+// Of several couriers who are equally near, this tries the one who'd be easiest to send. The usual
+// plan is the best one, or else the real dispatch. A tie between couriers goes to the one who's
+// listed first, unless `stays_close` asks for the fewest changes from the usual plan.
+pub fn reason_for(times: Times, usual: Plan, order: Size, stays_close: Bool = false) -> Reason {
   claim match result {
     :unreachable => shortest_wait(times, order) is none
-    :got_nearest => best.wait(times, order) is some(wait) and shortest_wait(times, order) == wait
+    :got_nearest => usual.wait(times, order) is some(wait) and shortest_wait(times, order) == wait
     :passed_over(other) => other.pair.order == order
       and times.minutes(other.pair.courier, order) == shortest_wait(times, order)
-      and best.wait(times, order) != shortest_wait(times, order)
+      and usual.wait(times, order) != shortest_wait(times, order)
       and is_best_with(times, other.pair, other.plan)
-      and other.loss.is_between(times, best, other.plan)
+      and other.loss.is_between(times, usual, other.plan)
   }
 
   // The cost is never overstated: no plan that sends any of the nearest couriers does better.
@@ -65,15 +67,21 @@ pub fn reason_for(times: Times, best: Plan, order: Size) -> Reason {
   }
 
   shortest = shortest_wait(times, order) else return :unreachable
-  if best.wait(times, order) == shortest { return :got_nearest }
-  :passed_over(easiest_to_send(times, best, order, shortest))
+  if usual.wait(times, order) == shortest { return :got_nearest }
+  :passed_over(easiest_to_send(times, usual, order, shortest, stays_close))
 }
 
 // Of the couriers who are this many minutes from the order, tries the one who costs least to send.
-fn easiest_to_send(times: Times, best: Plan, order: Size, minutes: Minutes) -> WhatIf {
+fn easiest_to_send(
+  times: Times,
+  usual: Plan,
+  order: Size,
+  minutes: Minutes,
+  stays_close: Bool,
+) -> WhatIf {
   claim result.pair.order == order and times.minutes(result.pair.courier, order) == minutes
   claim is_best_with(times, result.pair, result.plan)
-    and result.loss.is_between(times, best, result.plan)
+    and result.loss.is_between(times, usual, result.plan)
   claim every courier in 0..times.couriers {
     if times.minutes(courier, order) == minutes {
       is_unbeaten_with(times, Pair { courier, order }, result.plan)
@@ -86,7 +94,7 @@ fn easiest_to_send(times: Times, best: Plan, order: Size, minutes: Minutes) -> W
       found.pair.order == order
         and times.minutes(found.pair.courier, order) == minutes
         and is_best_with(times, found.pair, found.plan)
-        and found.loss.is_between(times, best, found.plan)
+        and found.loss.is_between(times, usual, found.plan)
     }
 
     invariant every earlier in 0..courier {
@@ -97,8 +105,12 @@ fn easiest_to_send(times: Times, best: Plan, order: Size, minutes: Minutes) -> W
     }
 
     if times.minutes(courier, order) != minutes { continue }
-    tried = what_if(times, best, Pair { courier, order })
-    if easiest is some(found) and found.loss <= tried.loss { continue }
+    tried = what_if(times, usual, Pair { courier, order })
+    if easiest is some(found) and found.loss <= tried.loss {
+      is_closer = tried.plan.changes_from(usual) < found.plan.changes_from(usual)
+      if not (stays_close and found.loss == tried.loss and is_closer) { continue }
+    }
+
     easiest = tried
   }
 

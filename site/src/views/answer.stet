@@ -15,7 +15,7 @@ pub view Answer() {
   var asked: Text? = none
   var last_names = desk.board.orders
   live order = desk.board.orders.find_where(name => @asked == name)
-    else most_aggrieved(desk.times, desk.best.plan)
+    else most_aggrieved(desk.times, desk.real else desk.best.plan)
   live explanation = explain(desk.board, desk.best.plan, @order)
 
   task follow_renaming {
@@ -63,7 +63,12 @@ view KnockOns(alternative: Alternative) {
       </li>
     }
   </ul>
-  <p class="verdict">{alternative.verdict}</p>
+  if alternative.finding is some(finding) {
+    <p>{alternative.verdict}</p>
+    <p class="verdict">{finding}</p>
+  } else {
+    <p class="verdict">{alternative.verdict}</p>
+  }
 }
 
 fn force_and_replay(pair: Pair) {

@@ -1,6 +1,6 @@
 import random
 import test_tabs { BrowserTab, css, open_tab, role }
-import ./helpers { enter, start_paste }
+import ./helpers { enter, mark, mark_dinner_rush, paste_table, start_paste }
 
 with test_tabs
 
@@ -88,4 +88,96 @@ test "a copied answer says plainly who is no longer served" {
   expect (tab.copied() else "").contains(
     "\n- Priya gets Ana: now served\n- Sam is no longer served\n"
   )
+}
+
+fn answer_to(tab: BrowserTab, customer: Str) -> List<Text> {
+  tab.click(role(:tab, customer))
+  tab.texts(css("#answer :is(h3, p, li)"))
+}
+
+test "with marks, the page opens on who really had most to complain of" {
+  tab = open_tab("/")
+  mark_dinner_rush(tab)
+  expect tab.texts(css("#answer h3")) == ["Why didn't Rosa get Cleo?"]
+}
+
+test "an answer says who really came, and that dispatch got it wrong" {
+  tab = open_tab("/")
+  mark_dinner_rush(tab)
+  expect answer_to(tab, "Priya")[0] == "Priya did get the nearest courier"
+  expect answer_to(tab, "Sam") == [
+    "Why didn't Sam get Ana?",
+    "Ana was nearest, 11 minutes away, but went to Priya. Sam waited 21 minutes for Dev.",
+    "If Ana had gone to Sam, then at best:",
+    "Sam gets Ana 10 min sooner",
+    "Priya gets Ben 5 min longer",
+    "Quinn gets Eli 4 min longer",
+    "Rosa gets Cleo 15 min sooner",
+    "Tom gets Dev 4 min sooner",
+    "The total wait would have fallen from 71 to 51 minutes.",
+    "Dispatch got this wrong: every best plan gives Sam a nearest courier.",
+  ]
+}
+
+test "an alternative may beat the real dispatch, and still not be a best plan" {
+  tab = open_tab("/")
+  mark_dinner_rush(tab)
+  expect answer_to(tab, "Tom") == [
+    "Why didn't Tom get Cleo?",
+    "Cleo was nearest, 6 minutes away, but went to Quinn. Tom waited 12 minutes for Eli.",
+    "If Cleo had gone to Tom, then at best:",
+    "Tom gets Cleo 6 min sooner",
+    "Priya gets Dev 2 min longer",
+    "Quinn gets Eli 4 min longer",
+    "Sam gets Ana 10 min sooner",
+    "The total wait would have fallen from 71 to 61 minutes.",
+    "No best plan gives Tom a nearest courier.",
+  ]
+}
+
+test "whoever really lost a tie is told that it was one" {
+  tab = open_tab("/")
+  paste_table(tab, "Courier,Priya,Sam / Ana,4,5* / Ben,6*,7")
+  expect answer_to(tab, "Priya")[3..] == [
+    "Priya gets Ana 2 min sooner",
+    "Sam gets Ben 2 min longer",
+    "The total wait would have stayed at 11 minutes.",
+    "It's a tie: some best plans give Priya a nearest courier, and some don't.",
+  ]
+  mark(tab, ["Ana to Priya", "Ben to Sam"])
+  expect answer_to(tab, "Priya")[0] == "Priya did get the nearest courier"
+  expect answer_to(tab, "Sam").last()
+    == "It's a tie: some best plans give Sam a nearest courier, and some don't."
+}
+
+test "a customer may have gone unserved while the nearest courier stood idle" {
+  tab = open_tab("/")
+  paste_table(tab, "Courier,Priya,Sam / Ana,4,9 / Ben,6,5 / Cleo,8*,7")
+  expect answer_to(tab, "Sam")[1..] == [
+    "Ben was nearest, 5 minutes away, but wasn't sent anywhere. Sam wasn't served.",
+    "If Ben had gone to Sam, then at best:",
+    "Sam gets Ben now served",
+    "Priya gets Ana 4 min sooner",
+    "2 orders could have been served, rather than 1.",
+    "Dispatch got this wrong: every best plan gives Sam a nearest courier.",
+  ]
+  tab.click("Clear marks")
+  expect answer_to(tab, "Sam")[0] == "Sam did get the nearest courier"
+}
+
+test "a copied answer tells what really happened, and ends with the finding" {
+  tab = open_tab("/")
+  paste_table(tab, "Courier,Priya,Sam / Ana,4,5* / Ben,6*,x")
+  expect answer_to(tab, "Sam")[0] == "Sam did get the nearest courier"
+  tab.click(role(:tab, "Priya"))
+  tab.click("Copy answer")
+  expect tab.copied() == """
+      Why didn't Priya get Ana?
+      Ana was nearest, 4 minutes away, but went to Sam. Priya waited 6 minutes for Ben.
+      If Ana had gone to Priya, then at best:
+      - Priya gets Ana: 2 min sooner
+      - Sam is no longer served
+      Only 1 order could have been served, rather than 2.
+      No best plan gives Priya a nearest courier.
+      """
 }
