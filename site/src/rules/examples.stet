@@ -7,6 +7,7 @@ pub table Example | title: Str      | lesson: Str {
   bridge_closed   | "Bridge closed" | "Nearest-first leaves a customer with nobody."
   short_staffed   | "Short-staffed" | "There are more orders than couriers."
   one_van         | "Only one van"  | "Two orders need the same courier."
+  wrong_courier   | "Wrong courier" | "Stars mark who was really sent, and dispatch slipped."
   blank           | "Blank table"   | "Enter your own times."
 }
 
@@ -43,6 +44,14 @@ fn Example.csv(self) -> Str {
       Noor     ,       x,      x,    9,   8
       Otto     ,       x,      x,   16,  12
       Pax      ,       x,      x,   19,  21
+      """
+    :wrong_courier => """
+          , Abe, Bea, Cal, Dot, Eve
+      Ravi,   4,  5*,  19,  24,  16
+      Suki,  6*,   7,  21,   x,  18
+      Theo,  17,  20,   6,   8,  7*
+      Una ,  22,   x,   9, 22*,  13
+      Vic ,  15,  18, 14*,  25,  10
       """
     :blank => """
                , Order 1, Order 2, Order 3

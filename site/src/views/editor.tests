@@ -69,6 +69,8 @@ test "an example replaces the table" {
   expect summary(tab) == "0 of 3 served in 0 minutes"
   open_example(tab, "Only one van")
   expect summary(tab) == "3 of 4 served in 39 minutes"
+  open_example(tab, "Wrong courier")
+  expect real_summary(tab) == "5 of 5 served in 54 minutes"
 }
 
 test "a copied table comes back whole after an example has replaced it" {
