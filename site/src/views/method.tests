@@ -69,6 +69,7 @@ test "the drawing follows the pairs as they change" {
   expect joined(tab, "pair") == ["Ana-Sam", "Ben-Priya", "Cleo-Quinn"]
   expect tab.texts(css(".paired .name")) == ["Ana", "Ben", "Cleo", "Priya", "Quinn", "Sam"]
   expect joined(tab, "dropped") == ["Ana-Priya"]
+  expect tab.texts(css("tr:has(.paired > .newest) th")) == ["Ben"]
   step_on(tab, 7)
   expect joined(tab, "pair") == ["Ana-Sam", "Ben-Priya", "Cleo-Rosa", "Dev-Tom", "Eli-Quinn"]
   expect tab.texts(css("#drawing .wait")) == ["9 min", "15 min", "8 min", "11 min", "8 min"]
@@ -110,6 +111,7 @@ test "the whole page uses the best plan that's closest to the marks, and the rep
   tab.click("Back")
   expect tab.is_visible("Break a tie")
     and tab.has_text(css(".narration"), "closer to the real dispatch")
+  expect tab.texts(css("tr:has(.paired > .newest) th")) == ["Ben"]
 
   tab.click("Next")
   mark(tab, ["Ana to Priya", "Ben to Sam"])

@@ -1,14 +1,16 @@
 // The worksheet at one step, with its zeros, pairs and lines marked.
+import browser
 import ../rules/board { Board }
 import ../rules/working { Step }
 import ../rules/times { Pair, Times }
 import ../rules/worksheet { Worksheet }
-import ../words/narration { name_at }
+import ../words/narration { chain_of_moves, name_at }
 import ../words/phrases { count_of_m, cut_text, value_text }
 
 pub view WorksheetTable(board: Board, before: Worksheet, step: Step) {
   // The last step shows the original table, without the crosses that a forced pairing added.
   live times = if step.move is :finish { board.times() } else { step.sheet.times }
+  live newest = newest_pair(before, step)
 
   <table
     class="matrix"
@@ -41,6 +43,7 @@ pub view WorksheetTable(board: Board, before: Worksheet, step: Step) {
               step={step}
               row={row}
               column={column}
+              is_newest={@newest == Pair { courier: row, order: column }}
               class.forced={board.forced == Pair { courier: row, order: column }}
             />
           }
@@ -68,7 +71,15 @@ view Cut(amount: Int) {
   if amount > 0 { <span class="cut">{cut_text(amount)}</span> }
 }
 
-view WorksheetCell(times: Times, before: Worksheet, step: Step, row: Size, column: Size, ...td) {
+view WorksheetCell(
+  times: Times,
+  before: Worksheet,
+  step: Step,
+  row: Size,
+  column: Size,
+  is_newest: Bool,
+  ...td,
+) {
   live value = step.sheet.value(row, column)
   live was = before.value(row, column)
   live is_stand_in = row >= times.couriers or column >= times.orders
@@ -99,7 +110,39 @@ view WorksheetCell(times: Times, before: Worksheet, step: Step, row: Size, colum
         {value_text(@value)}
       </span>
     }
+    if is_newest {
+      <span class="newest" on.mount={keep_in_view(element)}></span>
+    }
   </td>
+}
+
+// Returns the cell that a step pairs. If it pairs several, that's the one that its caption starts
+// with, or the first real one that a broken tie changes.
+fn newest_pair(before: Worksheet, step: Step) -> Pair? {
+  match step.move {
+    :pair =>
+      chain_of_moves(before, step.sheet).first().map(((courier, order)) => Pair { courier, order })
+    :break_tie => step.sheet.real_pairs().list().first_where(pair => not before.pairs.has(pair))
+    else => none
+  }
+}
+
+// Only the worksheet is scrolled, since the browser's scroll_into_view would move the page too. The
+// observer is called once the step is laid out, and again if the worksheet's room changes.
+fn keep_in_view(marker: HTMLElement) {
+  cell = marker.closest("td") else panic("the marker is in a cell")
+  scroller = marker.closest(".scroller") else panic("the worksheet is in a scroller")
+  names = scroller.query_selector("tbody th") else panic("a worksheet has at least one row")
+  ResizeObserver(_ => {
+    place = cell.get_bounding_client_rect()
+    hidden_left = names.get_bounding_client_rect().right - place.left
+    hidden_right = place.right - scroller.get_bounding_client_rect().right
+    if hidden_left > 0.0 {
+      scroller.scroll_by(left: -hidden_left.ceil())
+    } else if hidden_right > 0.0 {
+      scroller.scroll_by(left: hidden_right.ceil())
+    }
+  }).observe(scroller)
 }
 
 // A crossed-out cell's exact value is only worth showing when the lines leave nothing smaller.

@@ -100,7 +100,7 @@ fn place_holding(board: Board, sheet: Worksheet, row: Size, column: Size) -> Tex
 
 // Returns each row that moved and its new column. The newcomer is first, and each of the others was
 // displaced by the one before it.
-fn chain_of_moves(before: Worksheet, after: Worksheet) -> List<(Size, Size)> {
+pub fn chain_of_moves(before: Worksheet, after: Worksheet) -> List<(Size, Size)> {
   var moves = List<(Size, Size)>()
   var moving =
     after.pairs.couriers.filter_map(row => row).first_where(row => not before.pairs.is_busy(row))
