@@ -177,12 +177,16 @@ pub spec fn Board.differs_only_at(self, before: Board, pair: Pair) -> Bool {
 fn Board.set_cell(edit self, pair: Pair, cell: Cell) {
   if @forced == pair and cell.usable_minutes() is none { @forced = none }
   is_marked = cell.is_marked and cell.usable_minutes() is not none
-  if is_marked {
-    for edit other in @cells[pair.courier] { other.is_marked = false }
-    for edit row in @cells { row[pair.order].is_marked = false }
-  }
-
+  if is_marked { @cells = without_rival_marks(@cells, pair) }
   @cells[pair.courier][pair.order] = Cell { ..cell, is_marked }
+}
+
+// Takes off the marks in the pair's row and column.
+fn without_rival_marks(cells: [List<Cell>], pair: Pair) -> List<List<Cell>> {
+  List.filled_by(cells.size, courier => List.filled_by(cells[courier].size, order => {
+    cell = cells[courier][order]
+    Cell { ..cell, is_marked: cell.is_marked and courier != pair.courier and order != pair.order }
+  }))
 }
 
 pub fn Board.type_in(edit self, pair: Pair, text: Str) {

@@ -1,7 +1,7 @@
 // Whether the best plans give a customer a nearest courier. That depends on the times alone, and
 // not on the marks or on which best plan the page shows.
 import ./hungarian { solve }
-import ./plan { Plan, is_best }
+import ./plan { Plan, is_allowed, is_as_good, is_best, total_minutes }
 import ./reasons { loss_of, no_loss, reason_for, shortest_wait }
 import ./times { Times }
 
@@ -48,12 +48,51 @@ pub fn finding_for(times: Times, order: Size) -> Finding {
   }
 }
 
+// Nobody is told that dispatch got it wrong if what it did was as good as any plan.
+pub proof fn best_dispatch_is_never_blamed(times: Times, real: Plan, order: Size) {
+  require order < times.orders and is_best(times, real)
+  claim if reason_for(times, real, order, stays_close: true) returns reason
+      and finding_for(times, order) returns finding {
+    reason is not :passed_over(_) or finding != :every_best_plan
+  }
+}
+
 // Returns the best plan in which the order gets a farther courier, or nobody.
 fn best_without_nearest(times: Times, order: Size) -> Plan {
-  solve(without_nearest(times, order)).plan
+  require order < times.orders
+  claim is_allowed(times, result) and not gives_nearest(times, result, order)
+  claim every rival: Plan {
+    if is_allowed(times, rival) and not gives_nearest(times, rival, order) {
+      is_as_good(times, result, rival)
+    }
+  }
+
+  narrowed = without_nearest(times, order)
+  plan = solve(narrowed).plan
+  prove every rival: Plan {
+    is_allowed(narrowed, rival)
+      == (is_allowed(times, rival) and not gives_nearest(times, rival, order))
+  }
+
+  prove every rival: Plan {
+    if is_allowed(narrowed, rival) {
+      total_minutes(narrowed, rival.couriers) == total_minutes(times, rival.couriers)
+    }
+  }
+
+  plan
 }
 
 fn without_nearest(times: Times, order: Size) -> Times {
+  require order < times.orders
+  claim result.couriers == times.couriers and result.orders == times.orders
+  claim every courier, row in times.rows {
+    every column, minutes in row {
+      result.rows[courier][column]
+        == if column == order and minutes == shortest_wait(times, order) { none } else { minutes }
+    }
+  }
+
   shortest = shortest_wait(times, order)
   rows = List.filled_by(times.couriers, courier => List.filled_by(times.orders, column => {
     minutes = times.rows[courier][column]
