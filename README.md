@@ -87,13 +87,15 @@ another tab changes it. If an entry is unfinished, the key drops that first.
 ## The rules, and what's proved
 
 These are proved for every table that the page accepts. The claims are in site/src/rules, apart from
-those of `explain` and `losers`, which are in site/src/words.
+those of `explain`, `explain_plan`, `explain_real` and `losers`, which are in site/src/words.
 
 | The plans | Claimed by |
 |-|-|
 | No courier gets two orders, in any plan. | `Plan` |
-| No crossed-out pairing is used by the best plan, a forced plan or nearest-first. | `Board.times`, `solve`, `solve_forced`, `nearest_first` |
-| The best plan serves as many orders as any plan could, at the lowest total for that many. | `solve`, by the argument in optimal.stet |
+| No crossed-out pairing is used by the best plan, a forced plan or nearest-first. | `Board.times`, `solve_closest`, `solve_forced`, `nearest_first` |
+| The best plan serves as many orders as any plan could, at the lowest total for that many. | `solve_closest`, by the argument in optimal.stet |
+| Marks never change how many the best plan serves, or its total. | `marks_cost_nothing` |
+| The real dispatch has just the marked pairs, and there's none if nothing is marked. | `Board.real_dispatch` |
 | In the best plan, nobody waits longer or goes without while a nearer courier is idle. | `nearer_courier_is_busy` |
 | A plan's total is the sum of its cells in the table of times, and not in the adjusted one. | `Plan.total` |
 | A forced plan has the forced pairing, and no plan that also has it is better. | `solve_forced` |
@@ -101,25 +103,29 @@ those of `explain` and `losers`, which are in site/src/words.
 
 | The replay | Claimed by |
 |-|-|
-| It starts from the table's own minutes, with no pairs. For a forced pairing, just the rest of its row and column are crossed out first. | `solve`, `solve_forced` |
-| The moves come in the textbook's order, and each changes the numbers exactly as it's named. A match adds one pair and leaves nobody without who had one. Only a match or a tie-break changes the pairs. | `Working`, `solve`, `solve_forced` |
+| It starts from the table's own minutes, with no pairs. For a forced pairing, just the rest of its row and column are crossed out first. | `solve_closest`, `solve_forced` |
+| The moves come in the textbook's order, and each changes the numbers exactly as it's named. A match adds one pair and leaves nobody without who had one. Only a match or a tie-break changes the pairs. | `Working`, `solve_closest`, `solve_forced` |
 | When lines are drawn, they cover every zero, with one line for each pair. The adjustment that follows is by the smallest number that those lines miss. | the same, by `Cover.is_true_of` |
 | At every step, no cell is negative and every pair is on a zero. | `Worksheet` |
-| The method always finishes without a panic, and its last step holds the plan that it gives. | `solve`, `solve_forced` |
+| The method always finishes without a panic, and its last step holds the plan that it gives. | `solve_closest`, `solve_forced` |
 
 | A customer's answer | Claimed by |
 |-|-|
+| With marks, an answer is about the real dispatch, and otherwise about the best plan. | `explain` |
 | A customer is counted as passed over just when someone nearer could have come. The alternative sends a nearest courier, and no plan that sends any of the nearest is better. | `reason_for` |
 | The orders lost and the minutes added are exactly the differences between the two plans. | `loss_of`, `what_if` |
-| An answer lists each customer whose courier would change, once, and nobody else. Each has the right new courier and the right change of wait. | `explain`, `effect_of` |
+| An answer lists each customer whose courier would change, once, and nobody else. Each has the right new courier and the right change of wait. | `explain_plan`, `explain_real`, `effect_of` |
+| A finding is true of all the best plans, whichever one the page shows. With marks, each customer who was passed over gets theirs. | `finding_for`, `explain_real` |
+| Dispatch is never found wrong if what it did was itself a best plan. | `best_dispatch_is_never_blamed` |
 | Those who are found to wait longer, or to be no longer served, are exactly those who would. | `losers` |
 
 | The analyst's table | Claimed by |
 |-|-|
 | No name is empty or has spaces around it, and no two couriers or two orders share one. The forced pairing is never crossed out. | `Board` |
-| A cell takes whole minutes from 0 to 999, a cross or nothing, and refuses all else. | `read_cell`, `Board.type_in` |
-| Typing or crossing out changes just that cell. Adding, removing, renaming or forcing leaves every other time with its own courier and order. A refused edit changes nothing. | `Board`'s methods |
-| If a paste is accepted, each time is with the courier and order of its own row and column: by name on a side that's said to have names, and otherwise by number. Every filled cell becomes a name or a time, apart from the corner between two sides of names. | `read_board` |
+| No courier or order has two marks, and no blank or crossed-out cell has one. | `Board` |
+| A cell takes whole minutes from 0 to 999, with or without a star, a cross or nothing, and refuses all else. | `read_cell`, `Board.type_in` |
+| Typing, crossing out or marking changes just that cell, except that a new mark takes off any other in its row or column. Clearing the marks changes nothing else. Adding, removing, renaming or forcing leaves every other time and mark with its own courier and order. A refused edit changes nothing. | `Board`'s methods |
+| If a paste is accepted, each time is with the courier and order of its own row and column: by name on a side that's said to have names, and otherwise by number. Every filled cell becomes a name or a time, apart from the corner between two sides of names. Just the starred times are marked. | `read_board` |
 
 ### Where the proofs stop
 
@@ -129,16 +135,20 @@ They're about values, and not about what's on the screen. These are only tested:
   it passes the right table, plan and cell to the rules. Page tests read back the cells, lines,
   drawings, bars, totals and sentences, and compare them with worked answers. The table's controls
   are compared with a plain model, and whole answers with ones written from trying every plan.
-- **That a forced plan changes as few customers' couriers as it can,** when several are equally good.
+- **That a tie goes to the plan that changes the fewest customers' couriers:** from the best plan for a
+  forced one, and from the real dispatch for the best plan and for an answer's alternative. Each is
+  compared with trying every plan, on random tables of up to 4 by 4.
 - **Splitting pasted text into cells,** that a good paste is accepted, and that the dialog passes on
   what its two boxes say.
 - **That a copied table is read back the same,** which is tried on random tables with awkward names.
-- **That names are whole and in view,** which is measured in Chromium at 1280 and 390 pixels wide.
+- **That names are whole and in view,** and so is the cell that a step pairs, which is measured in
+  Chromium at 1280 and 390 pixels wide. The toolbar is measured to be one row at 1024 and 1280.
 - Which customer the answer is for, and saving, Undo and playback.
 
 The method is also tested against trying every plan, on random tables of up to 6 by 6.
 
-One thing is checked at run time: a saved table is tested against `Board`'s rules as it's loaded.
+One thing is checked at run time: a saved table is tested against `Board`'s rules, including those
+for marks, as it's loaded.
 
 ## The code
 
