@@ -13,8 +13,9 @@ written in Stet, whose pages are experimental, and has only been tried in Chromi
 
 1. **Enter the minutes** that each courier needs for each order, paste them from a spreadsheet, or
    open an example. To rule out a pairing, type `x` or use **Cross out**. To say who was really sent,
-   type a star after the time or use **Mark sent**. To keep a table, use **Copy table**. Then pick a
-   customer, to get an answer that you can copy into a reply.
+   type a star after the time or use **Mark sent**. If two orders go in one bag, use **Combine
+   orders**. To keep a table, use **Copy table**. Then pick a customer, to get an answer that you can
+   copy into a reply.
 2. **Watch the method** subtract minimums, match zeros, cover them and adjust the table, while the
    pairs change beside it. `P` plays or pauses, and `N` and `B` step forward and back.
 3. **Force one pairing,** and replay to see who waits longer. Each cell shows what it would cost.
@@ -64,6 +65,21 @@ another tab changes it. If an entry is unfinished, the key drops that first.
   some do, or that none does. A best plan that leaves the customer unserved is one that doesn't.
 - **Force it and replay** breaks its ties toward the best plan, as any forcing does. So it may end on
   other pairs than the answer lists, with as many served and the same total.
+
+### Combining two orders
+
+- The two columns become one, in the place of the one that was further left, under both names in the
+  table's order, as in "Priya + Tom". The answer panel turns to it. From then on it's an ordinary
+  order, which only Undo splits. One Undo brings the table back exactly as it was.
+- Each courier's time for it is the longer of their two, counting one that's hidden under a cross. If
+  either cell has no time, it has none, and if either is crossed out, it's crossed out.
+- A mark or a forced pairing on either order stays with its courier, and moves to the combined order.
+  Every courier's name, and every other order's name, times and mark, stay as they were.
+- **Combining never drops a mark or the forced pairing.** It's refused, with the reason, if:
+  - both orders are marked, since an order gets only one courier;
+  - the courier who's marked or forced for one order is blank or crossed out for the other;
+  - another order already has the combined name;
+  - or the same order is picked twice.
 
 ### Pasting and copying
 
