@@ -396,3 +396,69 @@ fn after_removal(pair: Pair, side: Side, removed: Size) -> Pair? {
 fn moved_up(index: Size, removed: Size) -> Size? {
   if index == removed { none } else if index > removed { index - 1 } else { index }
 }
+
+// Makes two orders into one, in the place of the one that's further left.
+pub fn Board.combine(edit self, one: Size, other: Size) {
+  (left, right) = (min(one, other), max(one, other))
+  name = "{@orders[left]} + {@orders[right]}"
+  if left == right {
+    fail Refusal { message: "{@orders[left]} is picked twice. Pick two different orders." }
+  }
+
+  if @find(:orders, name) is not none {
+    fail Refusal { message: "Two orders can't both be called {name}. Rename one first." }
+  }
+
+  if @courier_sent_to(left) is some(first) and @courier_sent_to(right) is some(second) {
+    fail Refusal {
+      message: "{@couriers[first]} is marked as sent to {@orders[left]}, and {@couriers[second]} "
+        + "to {@orders[right]}, but an order gets only one courier. Take off a mark first.",
+    }
+  }
+
+  @refuse_if_unable(left, right)
+  @refuse_if_unable(right, left)
+
+  if @forced is some(pair) {
+    @forced = Pair { ..pair, order: moved_up(pair.order, right) else left }
+  }
+
+  @orders[left] = name
+  _ = @orders.remove(right)
+  for edit row in @cells {
+    row[left] = row[left].combined_with(row[right])
+    _ = row.remove(right)
+  }
+}
+
+// Whoever is marked or forced for an order has to be able to take the other in its bag, since a
+// blank or crossed-out cell can be neither.
+fn Board.refuse_if_unable(self, order: Size, other: Size) {
+  if @courier_sent_to(order) is some(courier) and @cells[courier][other].usable_minutes() is none {
+    fail Refusal {
+      message: "{@couriers[courier]} is marked as sent to {@orders[order]}, but can't take "
+        + "{@orders[other]}. Take off the mark first.",
+    }
+  }
+
+  if @forced is some(pair)
+      and pair.order == order
+      and @cells[pair.courier][other].usable_minutes() is none {
+    fail Refusal {
+      message: "{@couriers[pair.courier]} is forced to {@orders[order]}, but can't take "
+        + "{@orders[other]}. Release the forced pairing first.",
+    }
+  }
+}
+
+fn Cell.combined_with(self, other: Cell) -> Cell {
+  Cell {
+    minutes: if @minutes is some(own) and other.minutes is some(its) {
+      max(own, its)
+    } else {
+      none
+    },
+    is_crossed: @is_crossed or other.is_crossed,
+    is_marked: @is_marked or other.is_marked,
+  }
+}
