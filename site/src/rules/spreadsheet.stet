@@ -292,9 +292,16 @@ pub fn write_board(board: Board) -> Text {
   text
 }
 
+// The writer would quote a combined order's name for its plus, but one that stands alone between
+// plain words is no formula.
+fn name_cell(name: Str) -> Text {
+  words = name.replace(" + ", " ")
+  if escaped(words) == words { name } else { escaped(name) }
+}
+
 // A name is quoted if it needs to be, and gets a ' if a spreadsheet would run it as a formula. It's
 // written alone, since the writer would otherwise quote the times and blanks beside it too.
-fn name_cell(name: Str) -> Text {
+fn escaped(name: Str) -> Text {
   var writer = csv.Writer.for_people('\t', line_ending: :lf)
   writer.write_cell(name)
   line = writer.take_text()

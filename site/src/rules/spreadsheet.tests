@@ -166,6 +166,13 @@ test "a copied name isn't left for a spreadsheet to run as a formula" {
     == [["Courier", "'{name}"], ["'{name}", "4"]]
 }
 
+test "a combined order's name is copied bare, unless one of its names needs quotes" {
+  expect name_cell("Ida + Jon + ORD-7") == "Ida + Jon + ORD-7"
+  expect name_cell("=1+1 + Ida") == `"'=1+1 + Ida"`
+  name = each("Ida + =1+1", "Ida + +1", "Ida + + Jon", "Ida + @Jon", "Lee, Jo + Ida")
+  expect name_cell(name) == "\"{name}\""
+}
+
 // Each of these means something to a spreadsheet, to CSV or to the guess about names.
 const awkward_pieces: List<Text> = [
   "\"",
@@ -181,6 +188,7 @@ const awkward_pieces: List<Text> = [
   "\\",
   "=",
   "+",
+  " + ",
   "-",
   "@",
   "*",

@@ -10,9 +10,12 @@ import ../words/explanation { Alternative, explain }
 import ./copying
 import ./effect_badge { EffectBadge }
 
+// The customer is remembered by name, since their column may move or go.
+var asked: Text? = none
+
+pub fn turn_to(customer: Str) { @asked = customer }
+
 pub view Answer() {
-  // The customer is remembered by name, since their column may move or go.
-  var asked: Text? = none
   var last_names = desk.board.orders
   live order = desk.board.orders.find_where(name => @asked == name)
     else most_aggrieved(desk.times, desk.real else desk.best.plan)

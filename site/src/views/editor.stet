@@ -6,6 +6,8 @@ import ../rules/board { Side }
 import ../rules/examples { Example }
 import ../rules/spreadsheet { write_board }
 import ../words/comparison { score_text }
+import ./answer { turn_to }
+import ./combine_dialog { CombineDialog }
 import ./copying
 import ./mark { Mark }
 import ./paste_dialog { PasteDialog }
@@ -14,6 +16,7 @@ import ./times_table { Mode, TimesTable, focus_name }
 pub view Editor() {
   var mode = Mode.typing
   var pasted: Text? = none
+  var is_combining = false
   live blanks = desk.board.cells.sum(row => row.count(cell => cell.is_blank()))
 
   // Several cells won't fit in one field, so they go to the dialog instead. Blank cells at the
@@ -25,6 +28,7 @@ pub view Editor() {
   }
 
   if @pasted is some(pasted) { <PasteDialog pasted={pasted} on.close={@pasted = none}/> }
+  if @is_combining { <CombineDialog on.combine={turn_to(value)} on.close={@is_combining = false}/> }
   <Toolbar mode={edit @mode} on.ask_to_paste={@pasted = ""}/>
   <div class="panel">
     <div class="scroller" on.paste={catch_table(event)}>
@@ -41,6 +45,9 @@ pub view Editor() {
           <Icon name={icons.plus}/>"Add {side.noun}"
         </button>
       }
+      <button class="small" disabled={desk.board.orders.size == 1} on.click={@is_combining = true}>
+        <Icon name={icons.merge}/>"Combine orders"
+      </button>
       <div class="scores" role="status">
         <p id="summary"><b>"Best plan: "</b>{score_text(desk.times, desk.best.plan)}</p>
         if desk.real is some(real) {

@@ -1,0 +1,1 @@
+#combination { overflow-wrap: anywhere; }
