@@ -1,6 +1,6 @@
 // Whether names can be read. These tests need layout, so they run in Chromium.
 import test_tabs { BoundingBox, BrowserTab, css, open_tab, wait }
-import ./views/helpers { mark, paste_table, start_paste }
+import ./views/helpers { combine, mark, paste_table, pick_orders, start_paste }
 
 with test_tabs
 
@@ -90,6 +90,33 @@ test "a long name stays within the paste dialog on a phone" {
   tab.resize(390, 800)
   start_paste(tab, ",{"W".repeat(120)} / Ana,4")
   expect not tab.overflows_horizontally(css("dialog, dialog form"))
+}
+
+test "long names stay within the dialog that combines orders, on a phone" {
+  set_time_limit(2m)
+  stem = "W".repeat(120)
+  tab = open_with(["Ana"], ["{stem}M", "{stem}Q"], 390)
+  pick_orders(tab, "{stem}M", "{stem}{each("M", "Q")}")
+  expect not tab.overflows_horizontally(css("dialog, dialog form"))
+  expect is_within(tab.bounding_box(css("dialog")), BoundingBox {
+    x: 0.0,
+    y: 0.0,
+    width: 390.0,
+    height: 800.0,
+  })
+}
+
+test "the name of three combined orders can be read whole on a phone" {
+  set_time_limit(2m)
+  tab = open_tab("/")
+  tab.resize(390, 800)
+  tab.click("Force Ana to Tom")
+  combine(tab, "Priya", "Rosa")
+  combine(tab, "Priya + Rosa", "Tom")
+  name = css("#times thead th:first-of-type .name")
+  expect tab.texts(name) == ["Priya + Rosa + Tom"]
+  expect is_within(tab.bounding_box(name), tab.bounding_box(css(".scroller:has(#times)")))
+  expect not tab.overflows_horizontally(css("html, .panel, .waits, #customers, th, .name"))
 }
 
 test "the arrows never leave the focus in a cell that's behind the couriers' names" {

@@ -1,20 +1,9 @@
 import test_tabs { BrowserTab, css, open_tab, role }
-import ./helpers { enter, marks, paste_table, real_summary, summary }
+import ./helpers { combine, enter, marks, paste_table, pick_orders, real_summary, summary }
 
 with test_tabs
 
 const dinner_orders: List<Text> = ["Priya", "Quinn", "Rosa", "Sam", "Tom"]
-
-fn pick(tab: BrowserTab, one: Str, other: Str) {
-  tab.click("Combine orders")
-  tab.type("First order", one)
-  tab.type("Second order", other)
-}
-
-fn combine(tab: BrowserTab, one: Str, other: Str) {
-  pick(tab, one, other)
-  tab.click("Combine")
-}
 
 fn orders(tab: BrowserTab) -> List<Text> { tab.texts(css("#times thead .name")) }
 
@@ -44,7 +33,7 @@ test "two orders become one, which the answer turns to, in one step of Undo" {
 
 test "the names are in the table's order, whichever is picked first" {
   tab = open_tab("/")
-  pick(tab, "Sam", "Quinn")
+  pick_orders(tab, "Sam", "Quinn")
   expect preview(tab) == "The combined order will be Quinn + Sam."
   tab.click("Combine")
   expect orders(tab) == ["Priya", "Quinn + Sam", "Rosa", "Tom"]
@@ -108,7 +97,7 @@ test "a combined order can be combined again, renamed and removed" {
 
 test "picking an order twice is refused with the reason, and canceling leaves nothing to undo" {
   tab = open_tab("/")
-  pick(tab, "Priya", "Priya")
+  pick_orders(tab, "Priya", "Priya")
   expect preview(tab) == "Priya is picked twice. Pick two different orders."
   expect tab.is_disabled("Combine")
   tab.type("Second order", "Tom")
@@ -123,7 +112,7 @@ test "picking an order twice is refused with the reason, and canceling leaves no
 test "a combination that would lose a mark is refused with the reason" {
   tab = open_tab("/")
   paste_table(tab, "Courier,Priya,Sam,Tom / Ana,4*,6,x / Ben,7,5*,8")
-  pick(tab, "Priya", "Sam")
+  pick_orders(tab, "Priya", "Sam")
   expect preview(tab).contains("an order gets only one courier") and tab.is_disabled("Combine")
   tab.type("Second order", "Tom")
   expect preview(tab).contains("but can't take Tom") and tab.is_disabled("Combine")
@@ -133,7 +122,7 @@ test "a combination that would lose a mark is refused with the reason" {
 
 test "the picks stay with their orders while another tab changes the table" {
   (first, second) = (open_tab("/"), open_tab("/"))
-  pick(first, "Quinn", "Sam")
+  pick_orders(first, "Quinn", "Sam")
   second.click("Remove order Priya")
   expect preview(first) == "The combined order will be Quinn + Sam."
   combine(second, "Sam", "Tom")
@@ -142,4 +131,41 @@ test "the picks stay with their orders while another tab changes the table" {
   first.type("Second order", "Sam + Tom")
   first.click("Combine")
   expect orders(second) == ["Quinn + Sam + Tom", "Rosa"]
+}
+
+test "orders can be combined by keyboard alone, and the focus is never lost" {
+  set_time_limit(2m)
+  tab = open_tab("/")
+  paste_table(tab, "Courier,Priya,Sam,Tom / Ana,4,6,3")
+  tab.focus("Add order")
+  for key in ["tab", "enter", "down", "tab", "down", "down", "down", "tab", "tab", "enter"] {
+    tab.press(key)
+  }
+
+  expect orders(tab) == ["Priya + Tom", "Sam"] and tab.is_focused("Combine orders")
+  for key in ["enter", "down", "ctrl+z", "escape"] { tab.press(key) }
+  expect orders(tab) == ["Priya + Tom", "Sam"] and tab.is_focused("Combine orders")
+  for key in ["enter", "down", "down", "tab", "down", "tab", "tab", "enter"] { tab.press(key) }
+  expect orders(tab) == ["Priya + Tom + Sam"] and tab.is_focused("Add order")
+  tab.press("ctrl+z")
+  expect orders(tab) == ["Priya + Tom", "Sam"]
+}
+
+test "the button is beside Add order, on a laptop and on a phone" {
+  set_time_limit(2m)
+  tab = open_tab("/")
+  tab.resize(each(1280, 390, 360), 800)
+  (add, button) = (tab.bounding_box("Add order"), tab.bounding_box("Combine orders"))
+  expect button.y == add.y and button.x > add.x
+}
+
+test "an order can be picked even if its name has a line break or a run of spaces" {
+  set_time_limit(2m)
+  tab = open_tab("/")
+  tab.paste("Ana to Priya", "\t\"Ida\nFlat 2\"\tIda Flat 2\tIda  Flat 2\nLou\t1\t2\t3")
+  tab.click("Replace the table")
+  tab.click("Combine orders")
+  for key in ["down", "tab", "down", "down", "down"] { tab.press(key) }
+  tab.click("Combine")
+  expect column(tab, 0) == ["3"] and column(tab, 1) == ["2"]
 }

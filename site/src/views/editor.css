@@ -43,3 +43,9 @@
   #toolbar button:not(.icon) { padding-inline: 0.4rem; }
   .transfers { justify-content: space-between; }
 }
+
+/* Without their icons, the three buttons under the table fit one row of a phone. */
+@media (width < 28rem) {
+  .foot > button { flex: 1 1 auto; padding-inline: 0.4rem; }
+  .foot > button :global(svg) { display: none; }
+}

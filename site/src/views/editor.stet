@@ -28,7 +28,7 @@ pub view Editor() {
   }
 
   if @pasted is some(pasted) { <PasteDialog pasted={pasted} on.close={@pasted = none}/> }
-  if @is_combining { <CombineDialog on.combine={turn_to(value)} on.close={@is_combining = false}/> }
+  if @is_combining { <CombineDialog on.combine={show_combined(value)} on.close={@is_combining = false}/> }
   <Toolbar mode={edit @mode} on.ask_to_paste={@pasted = ""}/>
   <div class="panel">
     <div class="scroller" on.paste={catch_table(event)}>
@@ -41,7 +41,7 @@ pub view Editor() {
     }
     <div class="row foot">
       for side in Side.all {
-        <button class="small" on.click={add(side)}>
+        <button id="add-{side.noun}" class="small" on.click={add(side)}>
           <Icon name={icons.plus}/>"Add {side.noun}"
         </button>
       }
@@ -112,6 +112,13 @@ view Toolbar(edit mode: Mode, on.ask_to_paste) {
 
 fn add(side: Side) {
   if desk.change(board => board.add(side)) { focus_name(side, desk.board.names(side).size - 1) }
+}
+
+fn show_combined(name: Str) {
+  turn_to(name)
+
+  // The dialog can't give the focus back to its button, once that's disabled.
+  if desk.board.orders.size == 1 { Window.focus("add-order") }
 }
 
 view ExampleMenu() {

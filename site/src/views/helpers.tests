@@ -23,6 +23,17 @@ pub fn paste_table(tab: BrowserTab, cells: Str) {
   tab.click("Replace the table")
 }
 
+pub fn pick_orders(tab: BrowserTab, one: Str, other: Str) {
+  tab.click("Combine orders")
+  tab.type("First order", one)
+  tab.type("Second order", other)
+}
+
+pub fn combine(tab: BrowserTab, one: Str, other: Str) {
+  pick_orders(tab, one, other)
+  tab.click("Combine")
+}
+
 // Picks each of these cells, such as "Ana to Sam", in the mode for marking.
 pub fn mark(tab: BrowserTab, cells: [Str]) {
   tab.click("Mark sent")
