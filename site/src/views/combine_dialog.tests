@@ -80,6 +80,18 @@ test "the forced pairing moves to the combined order, and back on Undo" {
   expect forced(tab) == "Force Eli to Tom"
 }
 
+test "one Undo brings back the saved table exactly, with its hidden times, marks and forcing" {
+  tab = open_tab("/")
+  paste_table(tab, "Courier,Priya,Sam,Tom / Ana,4,6*,3 / Ben,7,5,8* / Cleo,,2,9 / Dev,1,2,3")
+  enter(tab, "Dev to Sam", "x")
+  tab.click("Force Ben to Sam")
+  before = tab.stored(:local, "board")
+  combine(tab, "Sam", "Priya")
+  expect tab.stored(:local, "board") != before
+  tab.click("Undo")
+  expect tab.stored(:local, "board") == before
+}
+
 test "a combined order can be combined again, renamed and removed" {
   tab = open_tab("/")
   tab.click("Force Ana to Tom")

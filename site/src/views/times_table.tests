@@ -1,7 +1,7 @@
 // The edits are proved in rules/. This tests that each control makes the right one.
 import random
 import test_tabs { BrowserTab, css, open_tab }
-import ./helpers { enter, mark, marks }
+import ./helpers { enter, mark, marks, pick_orders }
 
 with test_tabs
 
@@ -14,6 +14,7 @@ type Edit =
   | mark(Place, Place)
   | add(Side)
   | remove(Side, Place)
+  | combine(Place, Place)
   | reload
 
 // The model finds a cell by its people's names, so nothing in it can shift.
@@ -30,6 +31,37 @@ fn Model.name(self, side: Side, place: Place) -> Text {
 
 fn Model.label(self, row: Place, column: Place) -> Text {
   "{@name(:couriers, row)} to {@name(:orders, column)}"
+}
+
+// Returns false, and changes nothing, if the two orders can't be combined.
+fn Model.combine(edit self, one: Text, other: Text) -> Bool {
+  both = @names[1].filter(name => name == one or name == other)
+  name = both.join(" + ")
+  sent_to_both = @sent.filter(pair => both.has(pair.1))
+  if both.size < 2 or @names[1].has(name) or sent_to_both.size > 1 { return false }
+  var entries = copy @entries
+  for courier in @names[0] {
+    cells = both.map(order => @entries.get("{courier} to {order}") else "")
+    times = cells.filter_map(cell => cell.to_int())
+    if times.size < 2 and sent_to_both.any(pair => pair.0 == courier) { return false }
+    entries["{courier} to {name}"] = if cells.has("✕") {
+      "✕"
+    } else if cells.has("") {
+      ""
+    } else {
+      "{max(times[0], times[1])}"
+    }
+  }
+
+  // A blank cell has no entry.
+  entries.retain((_, entry) => entry != "")
+  @entries = entries
+  @names[1] = @names[1].filter(it => it != both[1]).map(it => if it == both[0] { name } else { it })
+  for edit pair in @sent {
+    if both.has(pair.1) { pair.1 = name }
+  }
+
+  true
 }
 
 fn paste_table(tab: BrowserTab) -> Model {
@@ -83,6 +115,14 @@ fn apply(tab: BrowserTab, edit model: Model, change: Edit, fresh: Str) {
       model.names[Int(side)].retain(other => other != name)
       model.sent.retain(other => other.0 != name and other.1 != name)
     }
+    :combine(one, other) => {
+      if model.names[1].size == 1 { return }
+      (first, second) = (model.name(:orders, one), model.name(:orders, other))
+      pick_orders(tab, first, second)
+      is_made = model.combine(first, second)
+      expect tab.is_disabled("Combine") == not is_made
+      tab.click(if is_made { "Combine" } else { "Cancel" })
+    }
     :reload => tab.reload()
   }
 }
@@ -131,8 +171,16 @@ test "each mark stays with its people through every kind of edit" {
   ])
 }
 
+test "each time and mark stays with its people as orders are combined, or refused" {
+  set_time_limit(120s)
+  try_edits([
+    :add(:orders), :mark(0, 0), :mark(1, 2), :combine(0, 2), :combine(3, 0), :type_in(0, 3, 5),
+    :combine(3, 0), :cross_out(1, 1), :combine(1, 2), :reload, :combine(0, 1), :combine(1, 1),
+  ])
+}
+
 // Draws from the first few kinds of edit.
-fn random_edit(edit rng: random.Rng, kinds: Int = 6) -> Edit {
+fn random_edit(edit rng: random.Rng, kinds: Int = 7) -> Edit {
   (row, column, side) = (Size(rng.below(6)), Size(rng.below(6)), Side.all[rng.below(2)])
   match rng.below(kinds) {
     0 => :type_in(row, column, rng.below(1000))
@@ -140,6 +188,7 @@ fn random_edit(edit rng: random.Rng, kinds: Int = 6) -> Edit {
     2 => :add(side)
     3 => :remove(side, row)
     4 => :mark(row, column)
+    5 => :combine(row, column)
     else => :reload
   }
 }
@@ -159,7 +208,7 @@ test "from any field, the keys for Undo and Redo go back and forth through every
   tab = open_tab("/")
   var model = paste_table(tab)
   for index in 0..8 {
-    (before, chosen) = (copy model, random_edit(edit rng, kinds: 5))
+    (before, chosen) = (copy model, random_edit(edit rng, kinds: 6))
     apply(tab, edit model, chosen, "New {index}")
     if model == before { continue }
     changes.push(Change { before, after: model, presses: if chosen is :add(_) { 2 } else { 1 } })
