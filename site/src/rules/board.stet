@@ -397,8 +397,80 @@ fn moved_up(index: Size, removed: Size) -> Size? {
   if index == removed { none } else if index > removed { index - 1 } else { index }
 }
 
+// The orders are different, their joint name is free, and whoever is marked or forced for either
+// can take both. No second courier is marked for them.
+spec fn Board.can_combine(self, left: Size, right: Size) -> Bool {
+  left != right
+    and not @orders.has("{@orders[left]} + {@orders[right]}")
+    and every courier, row in @cells {
+      is_sent = row[left].is_marked or row[right].is_marked
+      is_forced = @forced == Pair { courier, order: left }
+        or @forced == Pair { courier, order: right }
+      (if is_sent or is_forced {
+        @times().allows(courier, left) and @times().allows(courier, right)
+      })
+        and if row[left].is_marked {
+          every other in @cells { not other[right].is_marked }
+        }
+    }
+}
+
+// This has the longer of two cells' minutes, or none if either has none, and any cross or mark.
+spec fn Cell.is_combination_of(self, one: Cell, other: Cell) -> Bool {
+  @is_crossed == (one.is_crossed or other.is_crossed)
+    and @is_marked == (one.is_marked or other.is_marked)
+    and if one.minutes is some(first) and other.minutes is some(second) {
+      @minutes == if first > second { first } else { second }
+    } else {
+      @minutes is none
+    }
+}
+
 // Makes two orders into one, in the place of the one that's further left.
 pub fn Board.combine(edit self, one: Size, other: Size) {
+  spec before = old self
+  spec kept = min(one, other)
+  spec gone = max(one, other)
+  claim succeeds == before.can_combine(kept, gone)
+  claim if fails { identical(self, before) }
+  claim @couriers == before.couriers
+  claim if succeeds {
+    joint_name = "{before.orders[kept]} + {before.orders[gone]}"
+    @orders == before.orders.with_item_at(kept, joint_name).without(gone)
+  }
+
+  claim if succeeds {
+    every courier, row in before.cells {
+      @cells[courier][kept].is_combination_of(row[one], row[other])
+    }
+  }
+
+  // Every other order keeps its times and its mark.
+  claim @agrees_with(before)
+
+  // Nobody is promised sooner for the bag than for either order in it, even under a cross.
+  claim if succeeds {
+    every courier, row in before.cells {
+      if @cells[courier][kept].minutes is some(minutes) {
+        row[one].minutes is some(first)
+          and row[other].minutes is some(second)
+          and minutes >= first
+          and minutes >= second
+      }
+    }
+  }
+
+  // The forced pairing is never released, and stays with its courier and whatever has its order.
+  claim (@forced is none) == (before.forced is none)
+  claim if succeeds and before.forced is some(was) and @forced is some(pair) {
+    pair.courier == was.courier
+      and if was.order == one or was.order == other {
+        pair.order == kept
+      } else {
+        @orders[pair.order] == before.orders[was.order]
+      }
+  }
+
   (left, right) = (min(one, other), max(one, other))
   name = "{@orders[left]} + {@orders[right]}"
   if left == right {

@@ -28,7 +28,9 @@ pub view Editor() {
   }
 
   if @pasted is some(pasted) { <PasteDialog pasted={pasted} on.close={@pasted = none}/> }
-  if @is_combining { <CombineDialog on.combine={show_combined(value)} on.close={@is_combining = false}/> }
+  if @is_combining {
+    <CombineDialog on.combine={show_combined(value)} on.close={@is_combining = false}/>
+  }
   <Toolbar mode={edit @mode} on.ask_to_paste={@pasted = ""}/>
   <div class="panel">
     <div class="scroller" on.paste={catch_table(event)}>
