@@ -70,7 +70,8 @@ another tab changes it. If an entry is unfinished, the key drops that first.
 
 - The two columns become one, in the place of the one that was further left, under both names in the
   table's order, as in "Priya + Tom". The answer panel turns to it. From then on it's an ordinary
-  order, which only Undo splits. One Undo brings the table back exactly as it was.
+  order, which only Undo splits. One Undo brings the table back exactly as it was, and the panel
+  then goes to whoever has most to complain of, as it does when its order is removed.
 - Each courier's time for it is the longer of their two, counting one that's hidden under a cross. If
   either cell has no time, it has none, and if either is crossed out, it's crossed out.
 - A mark or a forced pairing on either order stays with its courier, and moves to the combined order.
@@ -141,6 +142,8 @@ those of `explain`, `explain_plan`, `explain_real` and `losers`, which are in si
 | No courier or order has two marks, and no blank or crossed-out cell has one. | `Board` |
 | A cell takes whole minutes from 0 to 999, with or without a star, a cross or nothing, and refuses all else. | `read_cell`, `Board.type_in` |
 | Typing, crossing out or marking changes just that cell, except that a new mark takes off any other in its row or column. Clearing the marks changes nothing else. Adding, removing, renaming or forcing leaves every other time and mark with its own courier and order. A refused edit changes nothing. | `Board`'s methods |
+| Combining two orders leaves every courier's name, and every other order's name, times and mark, as they were. | `Board.combine` |
+| The combined order has the place, name, times and crosses that are described above, so a courier's time for it is never shorter than either that it came from. Its mark and the forced pairing stay with their couriers. It's refused for just the four reasons above, and then nothing changes. | `Board.combine` |
 | If a paste is accepted, each time is with the courier and order of its own row and column: by name on a side that's said to have names, and otherwise by number. Every filled cell becomes a name or a time, apart from the corner between two sides of names. Just the starred times are marked. | `read_board` |
 
 ### Where the proofs stop
@@ -159,7 +162,9 @@ They're about values, and not about what's on the screen. These are only tested:
 - **That a copied table is read back the same,** which is tried on random tables with awkward names.
 - **That names are whole and in view,** and so is the cell that a step pairs, which is measured in
   Chromium at 1280 and 390 pixels wide. The toolbar is measured to be one row at 1024 and 1280.
-- Which customer the answer is for, and saving, Undo and playback.
+- That the dialog combines the two orders that were picked, works by keyboard and fits a phone.
+- Which customer the answer is for, and saving, Undo and playback. That includes one Undo bringing
+  back the exact table after two orders are combined.
 
 The method is also tested against trying every plan, on random tables of up to 6 by 6.
 
@@ -176,4 +181,5 @@ extra/data_table for the tables of waits. The tables of couriers by orders don't
 views. Its grid edits the fixed fields of a record, while here the columns are the analyst's own data,
 with headings that she edits, and the worksheet has lines drawn across its cells. They do use its
 `cells` rules for the arrow keys. Copy table uses csv's writer in place of its `clipboard_text`, which
-writes a blank as `""` when a name in that row has a comma.
+writes a blank as `""` when a name in that row has a comma. Combine orders uses two plain selects in
+place of the combobox's MultiSelect, since it takes exactly two of at most twelve names.
