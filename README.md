@@ -113,7 +113,7 @@ those of `explain`, `explain_plan`, `explain_real` and `losers`, which are in si
 | The best plan serves as many orders as any plan could, at the lowest total for that many. | `solve_closest`, by the argument in optimal.stet |
 | Marks never change how many the best plan serves, or its total. | `marks_cost_nothing` |
 | The real dispatch has just the marked pairs, and there's none if nothing is marked. | `Board.real_dispatch` |
-| In the best plan, nobody waits longer or goes without while a nearer courier is idle. | `nearer_courier_is_busy` |
+| The best plan leaves no courier idle who could reach a customer sooner, or serve one who goes without. | `nearer_courier_is_busy` |
 | A plan's total is the sum of its cells in the table of times, and not in the adjusted one. | `Plan.total` |
 | A forced plan has the forced pairing, and no plan that also has it is better. | `solve_forced` |
 | Nearest-first gives each order the nearest courier that no earlier order took, and in a tie, the one who's listed first. | `nearest_first` |
@@ -129,31 +129,34 @@ those of `explain`, `explain_plan`, `explain_real` and `losers`, which are in si
 | A customer's answer | Claimed by |
 |-|-|
 | With marks, an answer is about the real dispatch, and otherwise about the best plan. | `explain` |
-| A customer is counted as passed over just when someone nearer could have come. The alternative sends a nearest courier, and no plan that sends any of the nearest is better. | `reason_for` |
-| The orders lost and the minutes added are exactly the differences between the two plans. | `loss_of`, `what_if` |
+| An answer offers an alternative plan exactly when the customer could have had a nearest courier, and didn't. | `reason_for`, `explain_plan`, `explain_real` |
+| That alternative sends a nearest courier, and no plan that sends any of the nearest is better. | `reason_for` |
+| When two plans are compared, the orders lost and the minutes added are exactly their differences. | `loss_of`, `what_if` |
 | An answer lists each customer whose courier would change, once, and nobody else. Each has the right new courier and the right change of wait. | `explain_plan`, `explain_real`, `effect_of` |
-| A finding is true of all the best plans, whichever one the page shows. With marks, each customer who was passed over gets theirs. | `finding_for`, `explain_real` |
+| With marks, an alternative ends with the true finding: that every best plan gives the customer a nearest courier, that some do, or that none does. | `finding_for`, `explain_real` |
 | Dispatch is never found wrong if what it did was itself a best plan. | `best_dispatch_is_never_blamed` |
-| Those who are found to wait longer, or to be no longer served, are exactly those who would. | `losers` |
+| When another plan is compared with the best one, the customers who are named as waiting longer, or as no longer served, are exactly those who would be. | `losers` |
 
 | The analyst's table | Claimed by |
 |-|-|
 | No name is empty or has spaces around it, and no two couriers or two orders share one. The forced pairing is never crossed out. | `Board` |
 | No courier or order has two marks, and no blank or crossed-out cell has one. | `Board` |
 | A cell takes whole minutes from 0 to 999, with or without a star, a cross or nothing, and refuses all else. | `read_cell`, `Board.type_in` |
-| Typing, crossing out or marking changes just that cell, except that a new mark takes off any other in its row or column. Clearing the marks changes nothing else. Adding, removing, renaming or forcing leaves every other time and mark with its own courier and order. A refused edit changes nothing. | `Board`'s methods |
+| Typing, crossing out or marking changes just that cell, with two exceptions. A new mark takes off any other in its row or column, and blanking or crossing out the forced pairing releases it. | `Board.type_in`, `Board.toggle_cross`, `Board.toggle_mark` |
+| Adding, removing, renaming or forcing leaves every other time and mark with its own courier and order. Clearing the marks changes nothing else. A refused edit changes nothing. | `Board`'s methods |
 | Combining two orders leaves every courier's name, and every other order's name, times and mark, as they were. | `Board.combine` |
-| The combined order has the place, name, times and crosses that are described above, so a courier's time for it is never shorter than either that it came from. Its mark and the forced pairing stay with their couriers. It's refused for just the four reasons above, and then nothing changes. | `Board.combine` |
-| If a paste is accepted, each time is with the courier and order of its own row and column: by name on a side that's said to have names, and otherwise by number. Every filled cell becomes a name or a time, apart from the corner between two sides of names. Just the starred times are marked. | `read_board` |
+| The combined order takes the left one's place, under both names. Each courier's time for it is the longer of their two, a blank or a cross carries over, and a mark or forced pairing stays with its courier. | `Board.combine` |
+| Combining is refused for just the four reasons under "Combining two orders", and then nothing changes. | `Board.combine` |
+| Once a paste is split into cells and accepted, each time is with the courier and order of its own row and column, and just the starred times are marked. Every filled cell becomes a name, a time or a cross, apart from the corner between two sides of names. The two boxes decide which cells are names, so a wrong guess turns times into names. | `read_board` |
 
 ### Where the proofs stop
 
-They're about values, and not about what's on the screen. These are only tested:
+The proofs cover what the page works out, and not what it puts on the screen. These are only tested:
 
-- **All that the page draws and says,** including putting the proved figures into sentences, and that
-  it passes the right table, plan and cell to the rules. Page tests read back the cells, lines,
-  drawings, bars, totals and sentences, and compare them with worked answers. The table's controls
-  are compared with a plain model, and whole answers with ones written from trying every plan.
+- **All that the page draws and says,** and that it passes the right table, plan and cell to the rules.
+  In an answer, the alternative, its list of changes and the choice of finding are proved. The sentences
+  around them aren't, and nor are the names, waits and totals in those sentences. Tests read the page
+  back, and compare it with worked answers, a plain model of the table, and trying every plan.
 - **That a tie goes to the plan that changes the fewest customers' couriers:** from the best plan for a
   forced one, and from the real dispatch for the best plan and for an answer's alternative. Each is
   compared with trying every plan, on random tables of up to 4 by 4.
@@ -162,9 +165,9 @@ They're about values, and not about what's on the screen. These are only tested:
 - **That a copied table is read back the same,** which is tried on random tables with awkward names.
 - **That names are whole and in view,** and so is the cell that a step pairs, which is measured in
   Chromium at 1280 and 390 pixels wide. The toolbar is measured to be one row at 1024 and 1280.
-- That the dialog combines the two orders that were picked, works by keyboard and fits a phone.
-- Which customer the answer is for, and saving, Undo and playback. That includes one Undo bringing
-  back the exact table after two orders are combined.
+- **That Combine orders combines the two that were picked,** works by keyboard and fits a phone.
+- **Which customer the answer is for.**
+- **Saving, Undo and playback,** including that one Undo brings back the exact table after combining.
 
 The method is also tested against trying every plan, on random tables of up to 6 by 6.
 
