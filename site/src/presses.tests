@@ -1,5 +1,6 @@
 // A click or a tap while an entry is unfinished. These tests need layout, so they run in Chromium.
 import test_tabs { BrowserTab, css, open_blank_tab, role }
+import ./views/helpers { enter }
 
 with test_tabs
 
@@ -11,13 +12,23 @@ fn open_on(device: Device) -> BrowserTab {
   tab.resize(if device == :phone { 390 } else { 1280 }, 800)
   tab.visit("/")
 
-  // Asking about layout keeps a test out of the simulated browser, where nothing moves.
-  expect tab.bounding_box(css("main")).width > 0.0
+  // This needs Chromium, so it keeps a test out of the simulated browser, where nothing moves.
+  tab.set_reduced_motion(true)
   tab
 }
 
+// Unlike `click` and `tap`, this goes on if the control moves, which a select may do once it's
+// open.
 fn press(tab: BrowserTab, device: Device, control: Str) {
-  if device == :phone { tab.tap(control) } else { tab.click(control) }
+  tab.hover(control)
+  if device == :phone {
+    place = tab.bounding_box(control)
+    tab.finger_down(control, place.width / 2.0, place.height / 2.0)
+    tab.finger_up()
+  } else {
+    tab.pointer_down()
+    tab.pointer_up()
+  }
 }
 
 // This entry makes Quinn's answer longer, which moves all that's below it.
@@ -62,4 +73,94 @@ test "the press that finishes an entry opens the dialog that combines orders" {
   tab = open_mid_entry(device)
   press(tab, device, "Combine orders")
   expect tab.is_visible("Combine two orders")
+}
+
+// Picks Quinn, forces a pairing and begins the replay, so that most controls can be pressed.
+fn start_afresh(tab: BrowserTab) {
+  tab.store(:local, "board", none)
+  tab.set_clipboard("")
+  tab.reload()
+  for control in ["Quinn", "Force Ana to Priya", "Next"] { tab.click(control) }
+}
+
+// All that the analyst could notice.
+fn outcome(tab: BrowserTab) -> (Text, Text?, Text?) {
+  (tab.screen(), tab.copied(), tab.stored(:local, "board"))
+}
+
+// One press must do what Enter and then a press would, or just what Enter would if that takes the
+// control away.
+fn expect_same_as_after_enter(
+  tab: BrowserTab,
+  device: Device,
+  field: Str,
+  text: Str,
+  control: Str,
+) {
+  start_afresh(tab)
+  enter(tab, field, text)
+  if tab.count(control) == 1 and tab.is_enabled(control) { press(tab, device, control) }
+  after_enter = outcome(tab)
+
+  start_afresh(tab)
+  tab.type(field, text)
+  press(tab, device, control)
+  expect (control, outcome(tab)) == (control, after_enter)
+}
+
+// Reads the buttons from the screen, so that one that's added later is tried too. Of those that
+// begin with the same two words, such as the couriers' bins, it keeps the first.
+fn buttons(tab: BrowserTab) -> List<Text> {
+  var kinds = Map<Text, Text>()
+  for piece in tab.screen().split('[').list()[1..] {
+    label = piece.cut(']').0.cut(',').0.cut(':').0
+    words = label.words().list()
+    kind = words[..min(words.size, 2)].join(" ")
+    if not kinds.has(kind) and tab.count(label) == 1 and tab.is_enabled(label) {
+      kinds[kind] = label
+    }
+  }
+
+  kinds.values()
+}
+
+test "every control does the same in the middle of an entry as it does after Enter" {
+  set_time_limit(10m)
+  device = each(Device.laptop, Device.phone)
+  tab = open_on(device)
+  start_afresh(tab)
+  controls =
+    buttons(tab) + ["Step", "Speed", "Dev to Tom", css("#nearest th button", text: "Change")]
+  expect controls.has("Copy answer") and controls.has("Release")
+  for control in controls {
+    expect_same_as_after_enter(tab, device, "Eli to Priya", "30", control)
+  }
+}
+
+test "so does a control that the entry changes, disables or takes away" {
+  set_time_limit(2m)
+  (field, text, control) = each(
+    ("Cleo to Quinn", "1", "Force it and replay"),
+    ("Cleo to Quinn", "1", "Copy answer"),
+    ("Ben to Quinn", "10", "Force it and replay"),
+    ("Ana to Priya", "x", "Release"),
+    ("Ana to Priya", "x", "Replay with it forced"),
+    ("Ben to Tom", "x", "Force Ben to Tom"),
+    ("Ben to Tom", "", "Add courier"),
+    ("Ben to Tom", "soon", "Copy answer"),
+    ("Ben to Tom", "1", "Back"),
+    ("Ben to Tom", "1", "Next"),
+    ("Ben to Tom", "1", "Step"),
+    ("Name of order 2", "Quentin of the Grand Hotel", "Copy answer"),
+    ("Name of order 3", "Rosalind", css("[role=tab]:nth-child(3)")),
+    ("Name of courier 2", "Benedict", css("tbody tr:nth-child(2) .remove")),
+  )
+  device = each(Device.laptop, Device.phone)
+  expect_same_as_after_enter(open_on(device), device, field, text, control)
+}
+
+// A test's finger refuses a disabled button, so this is only tried with a mouse.
+test "so does a button that the entry enables" {
+  set_time_limit(2m)
+  expect_same_as_after_enter(open_on(:laptop), :laptop, "Ben to Tom", "9*", "Clear marks")
 }
