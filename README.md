@@ -37,6 +37,8 @@ another tab changes it. If an entry is unfinished, the key drops that first.
   itself never does.
 - When a step of the replay pairs a cell, the worksheet scrolls sideways to show it, and the page stays
   still. If several pairs move, that's the cell of the courier for whom room is made.
+- One click or tap on a control finishes an unfinished entry, and then does what was pressed, on the
+  table with that entry in it. If the entry removes or disables the control, nothing is pressed.
 - One table is saved. A reload forgets Undo, and an entry that isn't finished.
 - A saved table that breaks these rules is set aside, and the page opens on its first example. It says
   so until you dismiss the message or change the table. A name of only zero-width characters still
@@ -166,6 +168,8 @@ The proofs cover what the page works out, and not what it puts on the screen. Th
 - **That names are whole and in view,** and so is the cell that a step pairs, which is measured in
   Chromium at 1280 and 390 pixels wide. The toolbar is measured to be one row at 1024 and 1280.
 - **That Combine orders combines the two that were picked,** works by keyboard and fits a phone.
+- **That a press in the middle of an entry does what it would after Enter,** which is tried on each kind
+  of control in Chromium, by mouse at 1280 pixels wide and by finger at 390.
 - **Which customer the answer is for.**
 - **Saving, Undo and playback,** including that one Undo brings back the exact table after combining.
 
@@ -177,7 +181,8 @@ for marks, as it's loaded.
 ## The code
 
 In site/src, rules/ has the mathematics and the table's edits, words/ turns results into sentences,
-and views/ draws them. The shared state is in desk.stet and replay.stet.
+and views/ draws them. The shared state is in desk.stet and replay.stet, and presses.stet finishes an
+entry when a control is pressed.
 
 The page uses Stet's look, icons, tabs, menus, dialog, toasts, tooltips, shortcuts and extra/undo, and
 extra/data_table for the tables of waits. The tables of couriers by orders don't use that package's
