@@ -70,6 +70,31 @@ fn is_answering(tab: BrowserTab, column: Int) -> Bool {
     and tab.has_text(css("#answer h3"), name)
 }
 
+fn title(tab: BrowserTab) -> Text { tab.texts(css("#answer h3"))[0] }
+
+test "picking the customer who's already showing holds" {
+  tab = open_tab("/")
+  tab.click(role(:tab, "Priya"))
+  enter(tab, "Ana to Priya", "40")
+  expect title(tab) == "Why didn't Priya get Eli?"
+}
+
+test "Copy answer copies for whoever was showing, though the entry that it finishes would turn the panel" {
+  tab = open_tab("/")
+  tab.type("Ana to Priya", "40")
+  tab.click("Copy answer")
+  copied = tab.copied() else ""
+  expect copied.starts_with("Why didn't Priya get Eli?")
+  expect copied.ends_with("The total wait would rise from 51 to 55 minutes.")
+  expect title(tab) == "Why didn't Priya get Eli?"
+}
+
+test "until someone is picked, the panel follows whoever has most to complain of" {
+  tab = open_tab("/")
+  enter(tab, "Ana to Priya", "40")
+  expect title(tab) == "Why didn't Quinn get Cleo?"
+}
+
 test "the answer can be copied" {
   tab = open_tab("/")
   tab.click(role(:tab, "Sam"))
