@@ -1,6 +1,10 @@
 import random
 import test_tabs { BrowserTab, css, open_tab, role }
-import ./helpers { enter, mark, mark_dinner_rush, paste_table, start_paste }
+import ../rules/board { Board }
+import ../rules/examples { Example }
+import ../rules/hungarian { solve }
+import ../words/explanation { Explanation }
+import ./helpers { enter, mark, mark_dinner_rush, open_example, paste_table, start_paste }
 
 with test_tabs
 
@@ -93,6 +97,67 @@ test "until someone is picked, the panel follows whoever has most to complain of
   tab = open_tab("/")
   enter(tab, "Ana to Priya", "40")
   expect title(tab) == "Why didn't Quinn get Cleo?"
+}
+
+fn worst_off(board: Board) -> Size {
+  most_aggrieved(board.times(), board.real_dispatch() else solve(board.times()).plan)
+}
+
+fn answer_for(board: Board, order: Size) -> Explanation {
+  explain(board, solve(board.times()).plan, order)
+}
+
+data Entry { field: Text, text: Text, after: Board }
+
+// Draws an entry that would turn the panel to someone else, if nobody were picked.
+fn turning_entry(board: Board, edit rng: random.Rng) -> Entry {
+  loop {
+    (courier, order) = (Size(rng.below(board.couriers.size)), Size(rng.below(board.orders.size)))
+    text = "{rng.below(50)}"
+    var after = board
+    after.type_in(Pair { courier, order }, text)
+    if worst_off(after) != worst_off(board) {
+      return Entry { field: "{board.couriers[courier]} to {board.orders[order]}", text, after }
+    }
+  }
+}
+
+test "however and whenever the customer who's showing is picked, the panel and the copy are theirs" {
+  set_time_limit(2m)
+  example = each(Example.dinner_rush, Example.short_staffed, Example.wrong_courier)
+  (board, order) = (example.board(), worst_off(example.board()))
+  control = each(board.orders[order], "Copy answer", "Force it and replay")
+  var rng = random.new(each(1, 2))
+  entry = turning_entry(board, edit rng)
+  tab = open_tab("/")
+  open_example(tab, example.title)
+  way = each("click", "enter", "click in mid-entry")
+  if way == "click" { tab.click(control) }
+  if way == "enter" { tab.press_in(control, "enter") }
+  tab.type(entry.field, entry.text)
+  if way == "click in mid-entry" { tab.click(control) } else { tab.press("enter") }
+
+  answer = answer_for(entry.after, order)
+  expect title(tab) == answer.title
+  if way == "click in mid-entry" and control == "Copy answer" {
+    expect tab.copied() == answer.plain_text()
+  }
+
+  if way == "click in mid-entry" and control == "Force it and replay" {
+    forced = answer.alternative.map(it => board.couriers[it.pair.courier])
+    expect tab.count(css("#force .picked")) == if forced is none { 0 } else { 1 }
+    if forced is some(courier) {
+      expect tab.has_text(css("#force h3"), "Sending {courier} to {board.orders[order]} ")
+    }
+  }
+}
+
+test "a key that picks a tab holds even if that tab was showing, and one that passes by doesn't" {
+  (key, after) = each(("home", "Priya"), ("space", "Priya"), ("tab", "Quinn"))
+  tab = open_tab("/")
+  tab.press_in(role(:tab, "Priya"), key)
+  enter(tab, "Ana to Priya", "40")
+  expect title(tab).contains(after)
 }
 
 test "the answer can be copied" {
