@@ -39,6 +39,9 @@ another tab changes it. If an entry is unfinished, the key drops that first.
   still. If several pairs move, that's the cell of the courier for whom room is made.
 - One click or tap on a control finishes an unfinished entry, and then does what was pressed, on the
   table with that entry in it. If the entry removes or disables the control, nothing is pressed.
+- The answer panel follows whoever has most to complain of, until a customer is picked. Their tab picks
+  them, even if they're already showing. **Copy answer** and **Force it and replay** pick whoever was
+  showing as they were pressed.
 - One table is saved. A reload forgets Undo, and an entry that isn't finished.
 - A saved table that breaks these rules is set aside, and the page opens on its first example. It says
   so until you dismiss the message or change the table. A name of only zero-width characters still

@@ -75,6 +75,15 @@ test "the press that finishes an entry opens the dialog that combines orders" {
   expect tab.is_visible("Combine two orders")
 }
 
+test "the press that finishes an entry copies for whoever was showing, and not whoever it turns to" {
+  set_time_limit(2m)
+  device = each(Device.laptop, Device.phone)
+  tab = open_on(device)
+  tab.type("Ana to Priya", "40")
+  press(tab, device, "Copy answer")
+  expect (tab.copied() else "").starts_with("Why didn't Priya get Eli?")
+}
+
 // Picks Quinn, forces a pairing and begins the replay, so that most controls can be pressed.
 fn start_afresh(tab: BrowserTab) {
   tab.store(:local, "board", none)

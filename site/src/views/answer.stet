@@ -1,4 +1,5 @@
 // The panel that answers one customer's question.
+import browser
 import icons { Icon }
 import widgets/tabs
 import ../desk
@@ -28,6 +29,15 @@ pub view Answer() {
     @last_names = desk.board.orders
   }
 
+  fn pick_showing() { @asked = desk.board.orders[@order] }
+
+  // The tabs send no `on.select` for the one that's already selected, and let no press bubble out.
+  // These listeners run first, so a pick of another tab still has the last word.
+  fn hear_picks_of_selected_tab(row: HTMLElement) {
+    row.on_click(click => if click.target != click.current_target { pick_showing() }, capture: true)
+    row.on_keydown(press => if press.key is "Home" | "End" { pick_showing() }, capture: true)
+  }
+
   <div class="panel" id="answer">
     <tabs.Tabs
       id="customers"
@@ -35,6 +45,7 @@ pub view Answer() {
       items={desk.board.orders}
       selected={desk.board.orders[@order]}
       on.select={@asked = value}
+      on.mount={hear_picks_of_selected_tab(element)}
     >
       view label(name) { {name} }
     </tabs.Tabs>
@@ -44,16 +55,35 @@ pub view Answer() {
       if @explanation.alternative is some(alternative) { <KnockOns alternative={alternative}/> }
       <div class="row foot">
         if @explanation.alternative is some(alternative) {
-          <button on.click={force_and_replay(alternative.pair)}>
+          <ReplyButton on.pick={pick_showing()} on.press={force_and_replay(alternative.pair)}>
             <Icon name={icons.pin}/>"Force it and replay"
-          </button>
+          </ReplyButton>
         }
-        <button class="ghost" on.click={copying.copy_text("answer", @explanation.plain_text())}>
+        <ReplyButton
+          class="ghost"
+          on.pick={pick_showing()}
+          on.press={copying.copy_text("answer", @explanation.plain_text())}
+        >
           <Icon name={icons.clipboard}/>"Copy answer"
-        </button>
+        </ReplyButton>
       </div>
     </tabs.Panel>
   </div>
+}
+
+// A click may finish an entry, which could turn the panel, so a pointer picks as it goes down. A
+// key only sends the click.
+view ReplyButton(on.pick, on.press, children: view(), ...button) {
+  <button
+    on.mousedown={if event.button == 0 { on.pick() }}
+    on.click={
+      on.pick()
+      on.press()
+    }
+    ...
+  >
+    children()
+  </button>
 }
 
 view KnockOns(alternative: Alternative) {
