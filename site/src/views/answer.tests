@@ -240,6 +240,51 @@ test "whoever really lost a tie is told that it was one" {
     == "It's a tie: some best plans give Sam a nearest courier, and some don't."
 }
 
+fn finding(tab: BrowserTab, customer: Str) -> Text? { answer_to(tab, customer).last() }
+
+fn tie_for(customer: Str) -> Text {
+  "It's a tie: some best plans give {customer} a nearest courier, and some don't."
+}
+
+test "it's no tie for a customer whom every best plan reaches sooner" {
+  tab = open_tab("/")
+  paste_table(tab, "Courier,Ida,Jon / Ana,1,2 / Ben,2,3* / Cy,50*,50")
+  expect finding(tab, "Ida")
+    == "Dispatch got this wrong: every best plan reaches Ida sooner, and some send a nearest courier."
+  expect finding(tab, "Jon") == tie_for("Jon")
+}
+
+test "dispatch can fail a customer to whom no best plan sends a nearest courier" {
+  tab = open_tab("/")
+  paste_table(tab, "Courier,Ida,Jon / Ana,1,2* / Ben,5,20 / Cy,50*,50")
+  expect finding(tab, "Ida")
+    == "Dispatch got this wrong: every best plan reaches Ida sooner, though none sends a nearest courier."
+  mark(tab, ["Cy to Ida"])
+  expect finding(tab, "Ida")
+    == "Dispatch got this wrong: every best plan serves Ida, though none sends a nearest courier."
+  mark(tab, ["Ben to Ida"])
+  expect finding(tab, "Ida") == "No best plan gives Ida a nearest courier."
+}
+
+test "going unserved is only a tie if some best plan leaves that customer out too" {
+  tab = open_tab("/")
+  paste_table(tab, "Courier,Ida,Jon / Ana,1,1*")
+  expect finding(tab, "Ida") == tie_for("Ida")
+  paste_table(tab, "Courier,Ida,Jon / Ana,1,2 / Ben,2,3*")
+  expect finding(tab, "Ida")
+    == "Dispatch got this wrong: every best plan serves Ida, and some send a nearest courier."
+}
+
+test "the example with marks blames dispatch for Cal and Dot, and not for Abe" {
+  tab = open_tab("/")
+  open_example(tab, "Wrong courier")
+  expect finding(tab, "Cal")
+    == "Dispatch got this wrong: every best plan reaches Cal sooner, though none sends a nearest courier."
+  expect finding(tab, "Abe") == tie_for("Abe")
+  expect finding(tab, "Dot")
+    == "Dispatch got this wrong: every best plan gives Dot a nearest courier."
+}
+
 test "a customer may have gone unserved while the nearest courier stood idle" {
   tab = open_tab("/")
   paste_table(tab, "Courier,Priya,Sam / Ana,4,9 / Ben,6,5 / Cleo,8*,7")
