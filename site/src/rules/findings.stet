@@ -48,6 +48,16 @@ pub fn finding_for(times: Times, order: Size) -> Finding {
   }
 }
 
+// Every best plan serves the order, and sooner than the real dispatch did, if that served it at all.
+pub spec fn is_let_down(times: Times, real: Plan, order: Size) -> Bool {
+  every plan: Plan {
+    if is_best(times, plan) {
+      plan.wait(times, order) is some(wait)
+        and if real.wait(times, order) is some(waited) { wait < waited }
+    }
+  }
+}
+
 // Nobody is told that dispatch got it wrong if what it did was as good as any plan.
 pub proof fn best_dispatch_is_never_blamed(times: Times, real: Plan, order: Size) {
   require order < times.orders and is_best(times, real)

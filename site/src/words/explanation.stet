@@ -1,7 +1,7 @@
 // The answer to a customer who asks why the nearest courier didn't come.
 import ../rules/board { Board }
 import ../rules/effects { Effect, effect_of }
-import ../rules/findings { Finding, finding_for }
+import ../rules/findings { Finding, finding_for, is_let_down }
 import ../rules/plan { Plan }
 import ../rules/reasons { WhatIf, no_loss, reason_for }
 import ../rules/times { Pair }
@@ -83,8 +83,15 @@ fn passed_over(board: Board, best: Plan, other: WhatIf) -> Explanation {
   }
 }
 
+spec fn Explanation.blames_dispatch(self) -> Bool {
+  @alternative is some(alternative)
+    and alternative.finding is some(finding)
+    and finding.starts_with("Dispatch got this wrong")
+}
+
 // Tells what really happened, in the past tense.
 fn explain_real(board: Board, real: Plan, order: Size) -> Explanation {
+  claim result.blames_dispatch() == is_let_down(board.times(), real, order)
   claim match reason_for(board.times(), real, order, stays_close: true) {
     :passed_over(other) => result.alternative is some(alternative)
       and alternative.pair == other.pair

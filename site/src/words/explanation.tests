@@ -186,7 +186,7 @@ test "every name, figure and finding about a real dispatch is what trying every 
     } else {
       rivals = plans.filter(plan => waits(times, plan)[order] == shortest)
       lowest = rivals.map(plan => (score(times, plan), differences(real, plan))).min()
-      finding = plain_finding(times, plans, rivals, order)
+      finding = plain_finding(times, real, plans, rivals, order)
       expect rivals.any(
         rival => (score(times, rival), differences(real, rival)) == lowest
           and told == plain_account(times, real, rival, order) + [finding]
@@ -200,11 +200,22 @@ fn differences(one: Plan, other: Plan) -> Int {
 }
 
 // `rivals` are the plans that give this customer a nearest courier.
-fn plain_finding(times: Times, plans: [Plan], rivals: [Plan], asking: Size) -> Text {
+fn plain_finding(times: Times, real: Plan, plans: [Plan], rivals: [Plan], asking: Size) -> Text {
   lowest = plans.map(plan => score(times, plan)).min()
   best = plans.filter(plan => score(times, plan) == lowest)
+  waited = waits(times, real)[asking]
+  forever = Int.max_value()
   if best.all(plan => rivals.has(plan)) {
     "Dispatch got this wrong: every best plan gives Order {asking + 1} a nearest courier."
+  } else if best.all(plan => (waits(times, plan)[asking] else forever) < (waited else forever)) {
+    better = if waited is none {
+      "serves Order {asking + 1}"
+    } else {
+      "reaches Order {asking + 1} sooner"
+    }
+
+    nearest = if best.any(plan => rivals.has(plan)) { "and some send" } else { "though none sends" }
+    "Dispatch got this wrong: every best plan {better}, {nearest} a nearest courier."
   } else if best.any(plan => rivals.has(plan)) {
     "It's a tie: some best plans give Order {asking + 1} a nearest courier, and some don't."
   } else {
