@@ -68,6 +68,9 @@ another tab changes it. If an entry is unfinished, the key drops that first.
   first. That courier is the one whom the answer names.
 - Such an answer ends with a finding: that every best plan gives the customer a nearest courier, that
   some do, or that none does. A best plan that leaves the customer unserved is one that doesn't.
+- **The finding says that dispatch got it wrong** exactly when every best plan would have reached the
+  customer strictly sooner, or served one who went without. It then still says whether all, some or none
+  of them send a nearest courier.
 - **Force it and replay** breaks its ties toward the best plan, as any forcing does. So it may end on
   other pairs than the answer lists, with as many served and the same total.
 
@@ -139,6 +142,7 @@ those of `explain`, `explain_plan`, `explain_real` and `losers`, which are in si
 | When two plans are compared, the orders lost and the minutes added are exactly their differences. | `loss_of`, `what_if` |
 | An answer lists each customer whose courier would change, once, and nobody else. Each has the right new courier and the right change of wait. | `explain_plan`, `explain_real`, `effect_of` |
 | With marks, an alternative ends with the true finding: that every best plan gives the customer a nearest courier, that some do, or that none does. | `finding_for`, `explain_real` |
+| With marks, a finding begins "Dispatch got this wrong" exactly when every best plan serves the customer sooner than they really were, or serves one who went without. | `explain`, `letdown_for` |
 | Dispatch is never found wrong if what it did was itself a best plan. | `best_dispatch_is_never_blamed` |
 | When another plan is compared with the best one, the customers who are named as waiting longer, or as no longer served, are exactly those who would be. | `losers` |
 
@@ -160,7 +164,7 @@ The proofs cover what the page works out, and not what it puts on the screen. Th
 
 - **All that the page draws and says,** and that it passes the right table, plan and cell to the rules.
   In an answer, the alternative, its list of changes and the choice of finding are proved. The sentences
-  around them aren't, and nor are the names, waits and totals in those sentences. Tests read the page
+  aren't, apart from whether a finding begins by blaming dispatch, and nor are the names, waits and totals in those sentences. Tests read the page
   back, and compare it with worked answers, a plain model of the table, and trying every plan.
 - **That a tie goes to the plan that changes the fewest customers' couriers:** from the best plan for a
   forced one, and from the real dispatch for the best plan and for an answer's alternative. Each is

@@ -1,9 +1,9 @@
-// Whether the best plans give a customer a nearest courier. That depends on the times alone, and
-// not on the marks or on which best plan the page shows.
+// Whether the best plans give a customer a nearest courier, and whether they all do better for that
+// customer than the real dispatch did. Neither depends on which best plan the page shows.
 import ./hungarian { solve }
 import ./plan { Plan, is_allowed, is_as_good, is_best, total_minutes }
 import ./reasons { loss_of, no_loss, reason_for, shortest_wait }
-import ./times { Times }
+import ./times { Times, max_minutes }
 
 pub type Finding = every_best_plan | some_best_plans | no_best_plan
 
@@ -37,18 +37,18 @@ pub fn finding_for(times: Times, order: Size) -> Finding {
   require order < times.orders
   claim result.is_true_of(times, order)
 
+  shortest = shortest_wait(times, order) else return :no_best_plan
   best = solve(times).plan
-  match reason_for(times, best, order) {
-    :unreachable => :no_best_plan
-    :passed_over(other) => if other.loss == no_loss { :some_best_plans } else { :no_best_plan }
-    :got_nearest => {
-      other = best_without_nearest(times, order)
-      if loss_of(times, best, other) == no_loss { :some_best_plans } else { :every_best_plan }
-    }
+  if reason_for(times, best, order) is :passed_over(other) {
+    return if other.loss == no_loss { :some_best_plans } else { :no_best_plan }
   }
+
+  farther = best_not_within(times, order, shortest)
+  if loss_of(times, best, farther) == no_loss { :some_best_plans } else { :every_best_plan }
 }
 
-// Every best plan serves the order, and sooner than the real dispatch did, if that served it at all.
+// Every best plan serves the order, and sooner than the real dispatch did, if that served it at
+// all.
 pub spec fn is_let_down(times: Times, real: Plan, order: Size) -> Bool {
   every plan: Plan {
     if is_best(times, plan) {
@@ -58,6 +58,21 @@ pub spec fn is_let_down(times: Times, real: Plan, order: Size) -> Bool {
   }
 }
 
+pub type Letdown = late | unserved
+
+// Returns how the customer was let down, or none if some best plan does no better for them.
+pub fn letdown_for(times: Times, real: Plan, order: Size) -> Letdown? {
+  require order < times.orders
+  claim (result is not none) == is_let_down(times, real, order)
+  claim if result is some(letdown) { (letdown == :unserved) == (real.wait(times, order) is none) }
+
+  waited = real.wait(times, order)
+  no_better =
+    best_not_within(times, order, if waited is some(minutes) { minutes - 1 } else { max_minutes })
+  if loss_of(times, solve(times).plan, no_better) == no_loss { return none }
+  if waited is none { :unserved } else { :late }
+}
+
 // Nobody is told that dispatch got it wrong if what it did was as good as any plan.
 pub proof fn best_dispatch_is_never_blamed(times: Times, real: Plan, order: Size) {
   require order < times.orders and is_best(times, real)
@@ -65,22 +80,28 @@ pub proof fn best_dispatch_is_never_blamed(times: Times, real: Plan, order: Size
       and finding_for(times, order) returns finding {
     reason is not :passed_over(_) or finding != :every_best_plan
   }
+
+  claim not is_let_down(times, real, order)
 }
 
-// Returns the best plan in which the order gets a farther courier, or nobody.
-fn best_without_nearest(times: Times, order: Size) -> Plan {
+spec fn serves_within(times: Times, plan: Plan, order: Size, limit: Int) -> Bool {
+  plan.wait(times, order) is some(wait) and wait <= limit
+}
+
+// Returns the best plan in which the order waits longer than the limit, or isn't served.
+fn best_not_within(times: Times, order: Size, limit: Int) -> Plan {
   require order < times.orders
-  claim is_allowed(times, result) and not gives_nearest(times, result, order)
+  claim is_allowed(times, result) and not serves_within(times, result, order, limit)
   claim every rival: Plan {
-    if is_allowed(times, rival) and not gives_nearest(times, rival, order) {
+    if is_allowed(times, rival) and not serves_within(times, rival, order, limit) {
       is_as_good(times, result, rival)
     }
   }
 
-  narrowed = without_nearest(times, order)
+  narrowed = without_couriers_within(times, order, limit)
   plan = solve(narrowed).plan
 
-  // The narrowed table allows just the plans that don't send a nearest courier, at the same totals.
+  // The narrowed table allows just those plans, at the same totals.
   prove every rival: Plan {
     if is_allowed(narrowed, rival) {
       total_minutes(narrowed, rival.couriers) == total_minutes(times, rival.couriers)
@@ -90,20 +111,18 @@ fn best_without_nearest(times: Times, order: Size) -> Plan {
   plan
 }
 
-fn without_nearest(times: Times, order: Size) -> Times {
-  require order < times.orders
+fn without_couriers_within(times: Times, order: Size, limit: Int) -> Times {
   claim result.couriers == times.couriers and result.orders == times.orders
   claim every courier, row in times.rows {
-    every column, minutes in row {
+    every column, cell in row {
       result.rows[courier][column]
-        == if column == order and minutes == shortest_wait(times, order) { none } else { minutes }
+        == if column == order and cell is some(minutes) and minutes <= limit { none } else { cell }
     }
   }
 
-  shortest = shortest_wait(times, order)
   rows = List.filled_by(times.couriers, courier => List.filled_by(times.orders, column => {
-    minutes = times.rows[courier][column]
-    if column == order and minutes == shortest { none } else { minutes }
+    cell = times.rows[courier][column]
+    if column == order and cell is some(minutes) and minutes <= limit { none } else { cell }
   }))
 
   Times { ..times, rows }

@@ -221,7 +221,7 @@ test "an alternative may beat the real dispatch, and still not be a best plan" {
     "Quinn gets Eli 4 min longer",
     "Sam gets Ana 10 min sooner",
     "The total wait would have fallen from 71 to 61 minutes.",
-    "No best plan gives Tom a nearest courier.",
+    "Dispatch got this wrong: every best plan reaches Tom sooner, though none sends a nearest courier.",
   ]
 }
 

@@ -1,8 +1,8 @@
 // The answer to a customer who asks why the nearest courier didn't come.
 import ../rules/board { Board }
 import ../rules/effects { Effect, effect_of }
-import ../rules/findings { Finding, finding_for, is_let_down }
-import ../rules/plan { Plan }
+import ../rules/findings { Finding, Letdown, finding_for, is_let_down, letdown_for }
+import ../rules/plan { Plan, is_best }
 import ../rules/reasons { WhatIf, no_loss, reason_for }
 import ../rules/times { Pair }
 import ./phrases { effect_text, minutes_text }
@@ -28,6 +28,10 @@ pub fn explain(board: Board, best: Plan, order: Size) -> Explanation {
     } else {
       explain_plan(board, best, order)
     }
+
+  claim if board.real_dispatch() is some(real) and is_best(board.times(), best) {
+    result.blames_dispatch() == is_let_down(board.times(), real, order)
+  }
 
   real = board.real_dispatch() else return explain_plan(board, best, order)
   explain_real(board, real, order)
@@ -91,13 +95,15 @@ spec fn Explanation.blames_dispatch(self) -> Bool {
 
 // Tells what really happened, in the past tense.
 fn explain_real(board: Board, real: Plan, order: Size) -> Explanation {
-  claim result.blames_dispatch() == is_let_down(board.times(), real, order)
   claim match reason_for(board.times(), real, order, stays_close: true) {
     :passed_over(other) => result.alternative is some(alternative)
       and alternative.pair == other.pair
       and are_the_changes(alternative.knock_ons, board, real, other.plan)
-      and alternative.finding
-        == finding_text(finding_for(board.times(), order), board.orders[order])
+      and alternative.finding == finding_text(
+        finding_for(board.times(), order),
+        letdown_for(board.times(), real, order),
+        board.orders[order],
+      )
     else => result.alternative is none
   }
 
@@ -140,7 +146,11 @@ fn really_passed_over(board: Board, real: Plan, other: WhatIf) -> Explanation {
       premise: "If {nearest} had gone to {customer}, then at best:",
       knock_ons: knock_ons(board, real, other),
       verdict: real_verdict(board, real, other),
-      finding: finding_text(finding_for(board.times(), order), customer),
+      finding: finding_text(
+        finding_for(board.times(), order),
+        letdown_for(board.times(), real, order),
+        customer,
+      ),
     },
   }
 }
@@ -160,13 +170,28 @@ fn real_verdict(board: Board, real: Plan, other: WhatIf) -> Text {
   "The total wait would have {moved} from {real.total(times).with_commas()} to {total}."
 }
 
-fn finding_text(finding: Finding, customer: Str) -> Text {
-  match finding {
-    :every_best_plan =>
+fn finding_text(finding: Finding, letdown: Letdown?, customer: Str) -> Text {
+  claim result.starts_with("Dispatch got this wrong")
+    == (finding == :every_best_plan or letdown is not none)
+
+  text = match (finding, letdown) {
+    (:every_best_plan, _) =>
       "Dispatch got this wrong: every best plan gives {customer} a nearest courier."
-    :some_best_plans =>
+    (:some_best_plans, some(how)) => "{blame(how, customer)}, and some send a nearest courier."
+    (:no_best_plan, some(how)) => "{blame(how, customer)}, though none sends a nearest courier."
+    (:some_best_plans, none) =>
       "It's a tie: some best plans give {customer} a nearest courier, and some don't."
-    :no_best_plan => "No best plan gives {customer} a nearest courier."
+    (:no_best_plan, none) => "No best plan gives {customer} a nearest courier."
+  }
+
+  prove if text.starts_with("Dispatch got this wrong") { text[0] == 'D' }
+  text
+}
+
+fn blame(letdown: Letdown, customer: Str) -> Text {
+  match letdown {
+    :late => "Dispatch got this wrong: every best plan reaches {customer} sooner"
+    :unserved => "Dispatch got this wrong: every best plan serves {customer}"
   }
 }
 
