@@ -259,3 +259,28 @@ test "Undo can take away the very column whose name is being typed" {
   tab.press("ctrl+z")
   expect tab.texts(css("#times thead .name")) == ["Priya", "Quinn", "Rosa", "Sam", "Tom"]
 }
+
+// Unlike `type`, this leaves it to the page whether the keys replace what's in the field.
+fn key_in(tab: BrowserTab, text: Str) {
+  for key in text.chars { tab.press("{key}") }
+}
+
+test "a second entry in the last row replaces the first" {
+  tab = open_tab("/")
+  tab.click("Eli to Tom")
+  for key in ["7", "enter", "9", "enter"] { tab.press(key) }
+  expect tab.value("Eli to Tom") == "9"
+  tab.click("Undo")
+  expect tab.value("Eli to Tom") == "7"
+}
+
+test "a second name replaces the first" {
+  tab = open_tab("/")
+  tab.click("Name of courier 1")
+  for name in ["Al", "Bo"] {
+    key_in(tab, name)
+    tab.press("enter")
+  }
+
+  expect tab.value("Name of courier 1") == "Bo"
+}
