@@ -284,3 +284,17 @@ test "a second name replaces the first" {
 
   expect tab.value("Name of courier 1") == "Bo"
 }
+
+test "whatever was entered, and wherever Enter leaves the focus, the next key replaces what's there" {
+  set_time_limit(2m)
+  field = each("Ben to Tom", "Eli to Tom", "Name of courier 1", "Name of order 5")
+  key = each("enter", "shift+enter", "ctrl+enter")
+  tab = open_tab("/")
+
+  // Between them, these are accepted, unchanged, respelled and refused, as times and as names.
+  for entry in ["7", "7", "007", "x", "9*", "8 ", "Ben", "Sam", ""] {
+    tab.type(field, entry)
+    for pressed in [key, "5"] { tab.press(pressed) }
+    expect (entry, tab.value(css("#times input:focus"))) == (entry, "5")
+  }
+}
