@@ -37,6 +37,8 @@ another tab changes it. If an entry is unfinished, the key drops that first.
   itself never does.
 - When a step of the replay pairs a cell, the worksheet scrolls sideways to show it, and the page stays
   still. If several pairs move, that's the cell of the courier for whom room is made.
+- Enter finishes an entry, and moves down from a time if it can. Wherever it leaves you, what you type
+  next replaces what's there.
 - One click or tap on a control finishes an unfinished entry, and then does what was pressed, on the
   table with that entry in it. If the entry removes or disables the control, nothing is pressed.
 - The answer panel follows whoever has most to complain of, until a customer is picked. Their tab picks

@@ -154,13 +154,30 @@ view Field(text: Str, on.entry: Text, ...input) {
     autocomplete="off"
     value={text}
     on.focus={if field_of(event.handle) is some(field) { field.select() }}
-    on.change={on.entry(value)}
-    on.keydown={undo_or_redo(event, text)}
+    on.change={
+      on.entry(value)
+      if field_of(event.handle) is some(field) { ready_for_next_entry(field, text) }
+    }
+    on.keydown={
+      // Enter sends no change if nothing was typed.
+      if event.key == "Enter" and field_of(event.handle) is some(field) { field.select() }
+      undo_or_redo(event, text)
+    }
     on.beforeinput={
       if event.input_type is "historyUndo" | "historyRedo" { event.prevent_default() }
     }
     ...
   />
+}
+
+// Writing in a field can unselect it, so this selects last. A refused entry is put back at once,
+// and an accepted one is written as the page is drawn.
+action ready_for_next_entry(field: HTMLInputElement, old_text: Text) {
+  overlap if running
+
+  field.value = old_text
+  await next_draw()
+  if field.matches(":focus") { field.select() }
 }
 
 fn field_of(handle: EventHandle) -> HTMLInputElement? {

@@ -292,7 +292,7 @@ test "whatever was entered, and wherever Enter leaves the focus, the next key re
   tab = open_tab("/")
 
   // Between them, these are accepted, unchanged, respelled and refused, as times and as names.
-  for entry in ["7", "7", "007", "x", "9*", "8 ", "Ben", "Sam", ""] {
+  for entry in ["7", "7", "007", "x", "9*", "8 ", "Ben", "Sam", "", "007", "", "7"] {
     tab.type(field, entry)
     for pressed in [key, "5"] { tab.press(pressed) }
     expect (entry, tab.value(css("#times input:focus"))) == (entry, "5")
