@@ -1,7 +1,7 @@
 // The edits are proved in rules/. This tests that each control makes the right one.
 import random
 import test_tabs { BrowserTab, css, open_tab }
-import ./helpers { enter, mark, marks, pick_orders }
+import ./helpers { enter, mark, marks, pick_orders, summary }
 
 with test_tabs
 
@@ -297,4 +297,33 @@ test "whatever was entered, and wherever Enter leaves the focus, the next key re
     for pressed in [key, "5"] { tab.press(pressed) }
     expect (entry, tab.value(css("#times input:focus"))) == (entry, "5")
   }
+}
+
+fn names(tab: BrowserTab, side: Side) -> List<Text> {
+  tab.texts(css(if side == :couriers { "#times tbody .name" } else { "#times thead .name" }))
+}
+
+// This keeps a test out of the simulated browser, where no bin would slide under the pointer.
+fn open_in_chromium() -> BrowserTab {
+  tab = open_tab("/")
+  tab.set_reduced_motion(true)
+  tab
+}
+
+test "a double click on a courier's bin removes one courier, whom one Undo brings back" {
+  set_time_limit(2m)
+  tab = open_in_chromium()
+  tab.double_click("Remove courier Ben")
+  expect names(tab, :couriers) == ["Ana", "Cleo", "Dev", "Eli"]
+  expect summary(tab) == "4 of 5 served in 33 minutes"
+  tab.click("Undo")
+  expect names(tab, :couriers).size == 5 and summary(tab) == "5 of 5 served in 51 minutes"
+}
+
+test "a double click on an order's bin removes one order" {
+  set_time_limit(2m)
+  tab = open_in_chromium()
+  helpers.paste_table(tab, "Courier,A,B,C,D,E,F,G,H,I,J,K,L / Ana,1,2,3,4,5,6,7,8,9,10,11,12")
+  tab.double_click("Remove order A")
+  expect names(tab, :orders).join("") == "BCDEFGHIJKL"
 }
