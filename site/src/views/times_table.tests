@@ -1,6 +1,7 @@
 // The edits are proved in rules/. This tests that each control makes the right one.
 import random
 import test_tabs { BrowserTab, css, open_tab }
+import ../rules/helpers as tables
 import ./helpers { enter, mark, marks, pick_orders, summary }
 
 with test_tabs
@@ -326,4 +327,40 @@ test "a double click on an order's bin removes one order" {
   helpers.paste_table(tab, "Courier,A,B,C,D,E,F,G,H,I,J,K,L / Ana,1,2,3,4,5,6,7,8,9,10,11,12")
   tab.double_click("Remove order A")
   expect names(tab, :orders).join("") == "BCDEFGHIJKL"
+}
+
+test "a double click on any bin removes just its own person, in one step of Undo" {
+  set_time_limit(5m)
+  tab = open_in_chromium()
+  tab.resize(each(1280, 390), 800)
+
+  // With seven orders in place of eight, the answer moves up beside the table.
+  count = each(3, 8, 12)
+  helpers.paste_table(tab, tables.csv_of(tables.random_times(4, count, 1)))
+  for side in Side.all {
+    (everyone, saved) = (names(tab, side), tab.stored(:local, "board"))
+    for name in everyone {
+      tab.double_click("Remove {side.noun} {name}")
+      expect names(tab, side) == everyone.filter(other => other != name)
+      tab.click("Undo")
+      expect tab.stored(:local, "board") == saved
+    }
+  }
+}
+
+test "separate clicks on a bin, and presses of a key, remove one each" {
+  set_time_limit(2m)
+  (side, way) = (each(Side.couriers, Side.orders), each("click", "enter", "space"))
+  tab = open_in_chromium()
+  everyone = names(tab, side)
+  tab.focus("Remove {side.noun} {everyone[0]}")
+  for gone in 1..=3 {
+    if way == "click" {
+      tab.click("Remove {side.noun} {everyone[gone - 1]}")
+    } else {
+      tab.press(way)
+    }
+
+    expect names(tab, side) == everyone[gone..]
+  }
 }
