@@ -41,6 +41,7 @@ another tab changes it. If an entry is unfinished, the key drops that first.
   next replaces what's there.
 - One click or tap on a control finishes an unfinished entry, and then does what was pressed, on the
   table with that entry in it. If the entry removes or disables the control, nothing is pressed.
+- A double click on a bin removes one courier or order, as a single click does.
 - The answer panel follows whoever has most to complain of, until a customer is picked. Their tab picks
   them, even if they're already showing. **Copy answer** and **Force it and replay** pick whoever was
   showing as they were pressed.
@@ -179,7 +180,8 @@ The proofs cover what the page works out, and not what it puts on the screen. Th
 - **That Combine orders combines the two that were picked,** works by keyboard and fits a phone.
 - **That a press in the middle of an entry does what it would after Enter,** which is tried on each kind
   of control in Chromium, by mouse at 1280 pixels wide and by finger at 390.
-- **Which customer the answer is for.**
+- **Which customer the answer is for,** that an entry after Enter replaces the last, and that a double
+  click on a bin removes just one.
 - **Saving, Undo and playback,** including that one Undo brings back the exact table after combining.
 
 The method is also tested against trying every plan, on random tables of up to 6 by 6.

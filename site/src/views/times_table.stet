@@ -90,12 +90,13 @@ fn name_if_entered(take board: Board, side: Side, index: Size, typed: Str) -> Te
   board.names(side)[index]
 }
 
+// The next person's bin takes this one's place, so only the first click of a double click counts.
 view RemoveButton(side: Side, index: Size, name: Str) {
   <button
     class="icon ghost small remove"
     aria-label="Remove {side.noun} {name}"
     disabled={desk.board.names(side).size == 1}
-    on.click={desk.change(board => board.remove(side, index))}
+    on.click={if event.click_count <= 1 { desk.change(board => board.remove(side, index)) }}
   >
     <Icon name={icons.trash_2}/>
   </button>
