@@ -5,7 +5,7 @@ customer didn't get the nearest courier. It has no server, and keeps your table 
 written in Stet, whose pages are experimental, and has only been tried in Chromium.
 
     stet run --watch    # serves the page, and prints its address
-    stet test           # runs the tests, a few of which need Chromium
+    stet test           # runs the tests, some of which need Chromium
     stet prove          # proves the claims
     stet release        # writes the site to site/dist
 
@@ -40,7 +40,8 @@ another tab changes it. If an entry is unfinished, the key drops that first.
 - Enter finishes an entry, and moves down from a time if it can. Wherever it leaves you, what you type
   next replaces what's there.
 - One click or tap on a control finishes an unfinished entry, and then does what was pressed, on the
-  table with that entry in it. If the entry removes or disables the control, nothing is pressed.
+  table with that entry in it. If the entry removes or disables the control, nothing is pressed. A
+  button that was disabled as the press began acts only if the entry enables it without moving it.
 - A double click on a bin removes one courier or order, as a single click does.
 - The answer panel follows whoever has most to complain of, until a customer is picked. Their tab picks
   them, even if they're already showing. **Copy answer** and **Force it and replay** pick whoever was
@@ -167,8 +168,9 @@ The proofs cover what the page works out, and not what it puts on the screen. Th
 
 - **All that the page draws and says,** and that it passes the right table, plan and cell to the rules.
   In an answer, the alternative, its list of changes and the choice of finding are proved. The sentences
-  aren't, apart from whether a finding begins by blaming dispatch, and nor are the names, waits and totals in those sentences. Tests read the page
-  back, and compare it with worked answers, a plain model of the table, and trying every plan.
+  aren't, apart from whether a finding begins by blaming dispatch, and nor are the names, waits and
+  totals in them. Tests read the page back, and compare it with worked answers, a plain model of the
+  table, and trying every plan.
 - **That a tie goes to the plan that changes the fewest customers' couriers:** from the best plan for a
   forced one, and from the real dispatch for the best plan and for an answer's alternative. Each is
   compared with trying every plan, on random tables of up to 4 by 4.
