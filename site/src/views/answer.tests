@@ -4,7 +4,7 @@ import ../rules/board { Board }
 import ../rules/examples { Example }
 import ../rules/hungarian { solve }
 import ../words/explanation { Explanation }
-import ./helpers { enter, mark, mark_dinner_rush, open_example, paste_table, start_paste }
+import ./helpers { combine, enter, mark, mark_dinner_rush, open_example, paste_table, start_paste }
 
 with test_tabs
 
@@ -315,4 +315,82 @@ test "a copied answer tells what really happened, and ends with the finding" {
       Only 1 order could have been served, rather than 2.
       No best plan gives Priya a nearest courier.
       """
+}
+
+fn copy_answer_to(tab: BrowserTab, customer: Str) -> Text {
+  tab.click(role(:tab, customer))
+  tab.click("Copy answer")
+  tab.copied() else panic("nothing was copied")
+}
+
+test "an answer is in the past tense with a finding, until the marks are cleared" {
+  tab = open_tab("/")
+  paste_table(tab, "Courier,Ida,Jon / Ana,4,5* / Ben,6*,20")
+  expect copy_answer_to(tab, "Ida") == """
+      Why didn't Ida get Ana?
+      Ana was nearest, 4 minutes away, but went to Jon. Ida waited 6 minutes for Ben.
+      If Ana had gone to Ida, then at best:
+      - Ida gets Ana: 2 min sooner
+      - Jon gets Ben: 15 min longer
+      The total wait would have risen from 11 to 24 minutes.
+      No best plan gives Ida a nearest courier.
+      """
+  tab.click("Clear marks")
+  expect copy_answer_to(tab, "Ida") == """
+      Why didn't Ida get Ana?
+      Ana is nearest, 4 minutes away, but goes to Jon. Ida waits 6 minutes for Ben.
+      If Ana went to Ida, then at best:
+      - Ida gets Ana: 2 min sooner
+      - Jon gets Ben: 15 min longer
+      The total wait would rise from 11 to 24 minutes.
+      """
+}
+
+test "an answer about the real dispatch writes both totals with commas" {
+  tab = open_tab("/")
+  paste_table(tab, "Courier,Ida,Jon / Ana,600*,610 / Ben,630,700*")
+  expect answer_to(tab, "Jon")[5..] == [
+    "The total wait would have fallen from 1,300 to 1,240 minutes.",
+    "Dispatch got this wrong: every best plan gives Jon a nearest courier.",
+  ]
+}
+
+test "an answer says 0 minutes, but 1 minute" {
+  tab = open_tab("/")
+  paste_table(tab, "Courier,Ida / Ana,0 / Ben,1*")
+  told = answer_to(tab, "Ida")
+  expect told[1]
+    == "Ana was nearest, 0 minutes away, but wasn't sent anywhere. Ida waited 1 minute for Ben."
+  expect told[4] == "The total wait would have fallen from 1 to 0 minutes."
+}
+
+test "a pick comes back when Undo brings its customer back, and is forgotten at a reload" {
+  tab = open_tab("/")
+  tab.click(role(:tab, "Sam"))
+  open_example(tab, "Bridge closed")
+  expect title(tab) == "Why didn't Uma get Femi?"
+  tab.click("Undo")
+  expect title(tab) == "Sam did get the nearest courier"
+  tab.reload()
+  expect title(tab) == "Why didn't Priya get Ana?"
+}
+
+test "combining picks the combined order, which Undo takes away and Redo brings back" {
+  tab = open_tab("/")
+  tab.click(role(:tab, "Rosa"))
+  combine(tab, "Quinn", "Sam")
+  expect title(tab) == "Why didn't Quinn + Sam get Cleo?"
+  tab.click("Undo")
+  expect title(tab) == "Why didn't Priya get Ana?"
+  tab.click("Redo")
+  expect title(tab) == "Why didn't Quinn + Sam get Cleo?"
+}
+
+test "Copy answer picks the customer whose new name it finishes" {
+  tab = open_tab("/")
+  tab.type("Name of order 1", "Pia")
+  tab.click("Copy answer")
+  expect (tab.copied() else "").starts_with("Why didn't Pia get Ana?")
+  enter(tab, "Ana to Pia", "40")
+  expect title(tab) == "Why didn't Pia get Eli?"
 }

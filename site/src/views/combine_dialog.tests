@@ -1,5 +1,5 @@
 import test_tabs { BrowserTab, css, open_tab, role }
-import ./helpers { combine, enter, marks, paste_table, pick_orders, real_summary, summary }
+import ./helpers { combine, enter, mark, marks, paste_table, pick_orders, real_summary, summary }
 
 with test_tabs
 
@@ -180,4 +180,42 @@ test "an order can be picked even if its name has a line break or a run of space
   for key in ["down", "tab", "down", "down", "down"] { tab.press(key) }
   tab.click("Combine")
   expect column(tab, 0) == ["3"] and column(tab, 1) == ["2"]
+}
+
+fn expect_refused(tab: BrowserTab, one: Str, other: Str, reason: Str) {
+  pick_orders(tab, one, other)
+  expect preview(tab) == reason and tab.is_disabled("Combine")
+  tab.click("Cancel")
+}
+
+test "of several reasons not to combine, the name comes first, then the marks, then the forcing" {
+  tab = open_tab("/")
+  paste_table(tab, "Courier,Ida,Jon,Ida + Jon / Ana,1*,x,3 / Ben,4,5*,6")
+  tab.click("Force Ana to Ida")
+  expect_refused(tab, "Ida", "Jon", "Two orders can't both be called Ida + Jon. Rename one first.")
+  enter(tab, "Name of order 3", "Kit")
+  expect_refused(
+    tab,
+    "Ida",
+    "Jon",
+    "Ana is marked as sent to Ida, and Ben to Jon, but an order gets only one courier. "
+      + "Take off a mark first.",
+  )
+  mark(tab, ["Ben to Jon"])
+  expect_refused(
+    tab,
+    "Ida",
+    "Jon",
+    "Ana is marked as sent to Ida, but can't take Jon. Take off the mark first.",
+  )
+  tab.click("Clear marks")
+  expect_refused(
+    tab,
+    "Ida",
+    "Jon",
+    "Ana is forced to Ida, but can't take Jon. Release the forced pairing first.",
+  )
+  tab.click("Release")
+  combine(tab, "Ida", "Jon")
+  expect summary(tab) == "2 of 2 served in 8 minutes"
 }

@@ -210,3 +210,10 @@ test "a copied table comes back with its marks" {
   paste_table(tab, tab.copied() else "")
   expect marks(tab) == ["Ana to Sam", "Ben to Priya"]
 }
+
+test "an apostrophe before a number or a formula stays in CSV, and comes off tab-separated cells" {
+  (separator, order, courier) = each((",", "'007", "'=Ana"), ("\t", "007", "=Ana"))
+  tab = open_tab("/")
+  paste_table(tab, "Courier,'007 / '=Ana,4".replace(",", separator))
+  expect tab.value("Name of order 1") == order and tab.value("Name of courier 1") == courier
+}
