@@ -7,8 +7,7 @@ import ../rules/effects { effect_of }
 import ../rules/plan { Plan }
 import ../rules/reasons { loss_of }
 import ../rules/times { Minutes }
-import ../words/comparison { headline, score_text, who_loses }
-import ../words/explanation { courier_name }
+import ../words/comparison { courier_name, headline, score_text, who_loses }
 import ../words/phrases { wait_text }
 import ./effect_badge { EffectBadge }
 

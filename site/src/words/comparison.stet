@@ -14,6 +14,10 @@ pub fn pair_text(board: Board, pair: Pair) -> Text {
   "{board.couriers[pair.courier]} to {board.orders[pair.order]}"
 }
 
+pub fn courier_name(board: Board, plan: Plan, order: Size) -> Text {
+  board.couriers[plan.couriers[order] else return "nobody"]
+}
+
 // This is short enough for a table's cell.
 pub fn loss_text(loss: Loss) -> Text {
   if loss.orders > 0 {

@@ -1,7 +1,6 @@
 import ../rules/helpers { SmallCount, all_plans, csv_of, random_dispatch, random_times }
 import ../rules/hungarian { solve }
 import ../rules/spreadsheet { read_board }
-import ../rules/times { Times }
 
 fn answer(csv: Str, order: Size) -> List<Text> {
   board = read_board(csv)
