@@ -2,11 +2,11 @@
 import icons { Icon }
 import widgets/menus
 import ../desk
+import ../picking
 import ../rules/board { Side }
 import ../rules/examples { Example }
 import ../rules/spreadsheet { write_board }
 import ../words/comparison { score_text }
-import ./answer { turn_to }
 import ./combine_dialog { CombineDialog }
 import ./copying
 import ./mark { Mark }
@@ -117,7 +117,7 @@ fn add(side: Side) {
 }
 
 fn show_combined(name: Str) {
-  turn_to(name)
+  picking.pick(name)
 
   // The dialog can't give the focus back to its button, once that's disabled.
   if desk.board.orders.size == 1 { Window.focus("add-order") }
