@@ -1,8 +1,8 @@
 import widgets/toasts
 import widgets/tooltips
 import ./desk
+import ./entries
 import ./keys
-import ./presses
 import ./views/answer { Answer }
 import ./views/editor { Editor }
 import ./views/method { Method }
@@ -17,7 +17,7 @@ view Page() {
   <main
     class.many-orders={desk.times.orders > max_orders_beside_panel}
     on.keydown={keys.press(event)}
-    on.mount={presses.finish_entries_at_presses()}
+    on.mount={entries.finish_at_presses()}
   >
     <header class="masthead">
       <p class="eyebrow">"Pairing couriers with orders"</p>

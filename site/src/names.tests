@@ -130,14 +130,6 @@ test "the arrows never leave the focus in a cell that's behind the couriers' nam
   }
 }
 
-test "the click that finishes a name doesn't miss, whether the name is accepted or refused" {
-  set_time_limit(2m)
-  tab = open_tab("/")
-  tab.type(each("Name of courier 1", "Name of order 1"), each("Maximilian Weber", "", "Rosa"))
-  tab.click("Remove order Quinn")
-  expect tab.count(css("#times thead th")) == 4
-}
-
 const order_numbers: List<Text> = List.filled_by(12, index => "ORD-{482_100 + index}")
 
 // Each courier is 1 minute from the order in the same place, and 9 from the rest.

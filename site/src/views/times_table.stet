@@ -1,10 +1,10 @@
 // The table in which the analyst enters names and minutes, crosses pairings out and marks who was
-// sent.
-import browser
+// sent. entries.stet has the rules for what she types in a `Field`. Each one is given a class here,
+// which brings this file's styles to it.
 import icons { Icon }
 import extra/data_table/cells
-import widgets/shortcuts
 import ../desk
+import ../entries { Field, typed_text }
 import ../rules/board { Board, Cell, Side }
 import ../rules/times { Pair }
 import ./mark { Mark }
@@ -70,13 +70,14 @@ view NameCell(side: Side, index: Size, name: Str, ...th) {
 
   // Undo drops an entry without an input event, but its key comes up.
   <th
-    on.input={@typed = field_of(event.handle)?.value}
-    on.keyup={@typed = field_of(event.handle)?.value}
+    on.input={@typed = typed_text(event.handle)}
+    on.keyup={@typed = typed_text(event.handle)}
     on.focusout={@typed = none}
     ...
   >
     <span class="name" aria-hidden="true">{@shown}</span>
     <Field
+      class="entry"
       id="name-{side.name}-{index}"
       aria-label="Name of {side.noun} {index + 1}"
       text={name}
@@ -113,6 +114,7 @@ view TimeCell(pair: Pair, cell: Cell, label: Str, mode: Mode) {
   >
     match mode {
       :typing => <Field
+        class="entry"
         id="time-{pair.courier}-{pair.order}"
         aria-label={label}
         aria-describedby={@mark_id}
@@ -147,62 +149,6 @@ view TimeCell(pair: Pair, cell: Cell, label: Str, mode: Mode) {
 fn cell_text(cell: Cell) -> Text {
   if cell.is_crossed { return "✕" }
   if cell.minutes is some(minutes) { "{minutes}" } else { "" }
-}
-
-// A name or a time. As in a spreadsheet, typing replaces what was there.
-view Field(text: Str, on.entry: Text, ...input) {
-  <input
-    autocomplete="off"
-    value={text}
-    on.focus={if field_of(event.handle) is some(field) { field.select() }}
-    on.change={
-      on.entry(value)
-      if field_of(event.handle) is some(field) { ready_for_next_entry(field, text) }
-    }
-    on.keydown={
-      // Enter sends no change if nothing was typed.
-      if event.key == "Enter" and field_of(event.handle) is some(field) { field.select() }
-      undo_or_redo(event, text)
-    }
-    on.beforeinput={
-      if event.input_type is "historyUndo" | "historyRedo" { event.prevent_default() }
-    }
-    ...
-  />
-}
-
-// Writing in a field can unselect it, so this selects last. A refused entry is put back at once,
-// and an accepted one is written as the page is drawn.
-action ready_for_next_entry(field: HTMLInputElement, old_text: Text) {
-  overlap if running
-
-  field.value = old_text
-  await next_draw()
-  if field.matches(":focus") { field.select() }
-}
-
-fn field_of(handle: EventHandle) -> HTMLInputElement? {
-  browser.event_of(handle)?.target?.as<HTMLInputElement>()
-}
-
-// The browser's own undo is kept out, since it goes by a field and not by whose time is in it now.
-// An unfinished entry is the latest change, so it's the first to go.
-fn undo_or_redo(press: KeyEvent, saved_text: Str) {
-  keys = shortcuts.keys_of(press) else return
-  if keys is not "mod+z" | "mod+shift+z" { return }
-  press.prevent_default()
-
-  // A pasted name may have line breaks, which a field leaves out.
-  finished = saved_text.replace("\r", "").replace("\n", "")
-  if field_of(press.handle) is some(field) and field.value != finished {
-    if press.shift { return }
-    field.value = finished
-    field.select()
-  } else if press.shift {
-    desk.redo_change()
-  } else {
-    desk.undo_change()
-  }
 }
 
 // The arrows and Enter move among the cells.

@@ -1,8 +1,80 @@
-// A click or a tap while an entry is unfinished. These tests need layout, so they run in Chromium.
-import test_tabs { BrowserTab, css, open_blank_tab, role }
+import test_tabs { BrowserTab, css, open_blank_tab, open_tab, role }
 import ./views/helpers { enter }
 
 with test_tabs
+
+test "the key for Undo drops an unfinished entry first, and nothing else" {
+  (field, was) = each(("Dev to Tom", "8"), ("Ben to Sam", "✕"), ("Name of order 2", "Quinn"))
+  tab = open_tab("/")
+  enter(tab, "Ben to Priya", "3")
+  tab.type(field, "77")
+  tab.press("ctrl+z")
+  expect tab.value(field) == was and tab.value("Ben to Priya") == "3"
+  tab.press("tab")
+  expect tab.value(field) == was
+  tab.press("ctrl+z")
+  expect tab.value("Ben to Priya") == "9" and tab.is_disabled("Undo")
+}
+
+test "a name with a line break isn't mistaken for an unfinished entry" {
+  tab = open_tab("/")
+  tab.paste("Ana to Priya", "\t\"Ida\nFlat 2\"\nLou\t11")
+  tab.click("Replace the table")
+  tab.press_in("Name of order 1", "ctrl+z")
+  expect tab.value("Name of order 1") == "Priya"
+}
+
+test "Undo can take away the very column whose name is being typed" {
+  tab = open_tab("/")
+  tab.click("Add order")
+  tab.type("Name of order 6", "Uma")
+  tab.press("ctrl+z")
+  expect tab.texts(css("#times thead .name")).last() == "Order 6"
+  tab.press("ctrl+z")
+  expect tab.texts(css("#times thead .name")) == ["Priya", "Quinn", "Rosa", "Sam", "Tom"]
+}
+
+// Unlike `type`, this leaves it to the page whether the keys replace what's in the field.
+fn key_in(tab: BrowserTab, text: Str) {
+  for key in text.chars { tab.press("{key}") }
+}
+
+test "a second entry in the last row replaces the first" {
+  tab = open_tab("/")
+  tab.click("Eli to Tom")
+  for key in ["7", "enter", "9", "enter"] { tab.press(key) }
+  expect tab.value("Eli to Tom") == "9"
+  tab.click("Undo")
+  expect tab.value("Eli to Tom") == "7"
+}
+
+test "a second name replaces the first" {
+  tab = open_tab("/")
+  tab.click("Name of courier 1")
+  for name in ["Al", "Bo"] {
+    key_in(tab, name)
+    tab.press("enter")
+  }
+
+  expect tab.value("Name of courier 1") == "Bo"
+}
+
+test "whatever was entered, and wherever Enter leaves the focus, the next key replaces what's there" {
+  set_time_limit(2m)
+  field = each("Ben to Tom", "Eli to Tom", "Name of courier 1", "Name of order 5")
+  key = each("enter", "shift+enter", "ctrl+enter")
+  tab = open_tab("/")
+
+  // Between them, these are accepted, unchanged, respelled and refused, as times and as names.
+  for entry in ["7", "7", "007", "x", "9*", "8 ", "Ben", "Sam", "", "007", "", "7"] {
+    tab.type(field, entry)
+    for pressed in [key, "5"] { tab.press(pressed) }
+    expect (entry, tab.value(css("#times input:focus"))) == (entry, "5")
+  }
+}
+
+// The rest are of a click or a tap in the middle of an entry. They need layout, so they run in
+// Chromium.
 
 type Device = laptop | phone
 
@@ -82,6 +154,14 @@ test "the press that finishes an entry copies for whoever was showing, and not w
   tab.type("Ana to Priya", "40")
   press(tab, device, "Copy answer")
   expect (tab.copied() else "").starts_with("Why didn't Priya get Eli?")
+}
+
+test "the click that finishes a name doesn't miss, whether the name is accepted or refused" {
+  set_time_limit(2m)
+  tab = open_tab("/")
+  tab.type(each("Name of courier 1", "Name of order 1"), each("Maximilian Weber", "", "Rosa"))
+  tab.click("Remove order Quinn")
+  expect tab.count(css("#times thead th")) == 4
 }
 
 // Picks Quinn, forces a pairing and begins the replay, so that most controls can be pressed.
