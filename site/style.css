@@ -180,7 +180,11 @@ h1, h2, h3, p { margin: 0; }
 #real { --rival: var(--real); }
 
 .cell.picked { background-color: var(--rival); color: var(--card); font-weight: 700; }
-.cell.usual { box-shadow: inset 0 0 0 2px var(--best), inset 0 0 0 4px var(--card); }
+
+/* Beside a rival, the best plan is outlined. The table of times fills it in instead. */
+:where(#force, #nearest, #real) .cell.best {
+  box-shadow: inset 0 0 0 2px var(--best), inset 0 0 0 4px var(--card);
+}
 
 @keyframes fade-in { from { opacity: 0; } }
 

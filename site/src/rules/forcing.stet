@@ -16,9 +16,9 @@ pub spec fn is_unbeaten_with(times: Times, pair: Pair, plan: Plan) -> Bool {
   }
 }
 
-// If several plans tie, this picks the one that's most like the usual plan. Otherwise someone might
+// If several plans tie, this picks the one that's most like the baseline. Otherwise someone might
 // be shown waiting longer for a reason that has nothing to do with the forced pair.
-pub fn solve_forced(times: Times, pair: Pair, usual: Plan) -> Solution {
+pub fn solve_forced(times: Times, pair: Pair, baseline: Plan) -> Solution {
   require times.allows(pair.courier, pair.order)
   claim is_best_with(times, pair, result.plan) and result.ends_on_plan()
   claim result.plan.couriers[pair.order] == pair.courier
@@ -31,14 +31,14 @@ pub fn solve_forced(times: Times, pair: Pair, usual: Plan) -> Solution {
   claim never panics
 
   narrowed = without_rivals(times, pair)
-  solution = solve_closest(narrowed, usual)
+  solution = solve_closest(narrowed, baseline)
   proof crossing_out_forces(times, pair, narrowed, solution.plan)
   solution
 }
 
-// Of the best plans, this picks one that changes the fewest customers' couriers from the given
-// plan, if there is one.
-pub fn solve_closest(times: Times, given: read Plan?) -> Solution {
+// Of the best plans, this picks one that changes the fewest customers' couriers from the
+// baseline, if there is one.
+pub fn solve_closest(times: Times, baseline: read Plan?) -> Solution {
   claim is_best(times, result.plan) and result.ends_on_plan()
   claim is_working_of(times, result.steps)
   claim terminates
@@ -47,7 +47,7 @@ pub fn solve_closest(times: Times, given: read Plan?) -> Solution {
   var sheet = Worksheet(times)
   var working = Working(sheet)
   work_through(edit sheet, edit working)
-  if given is some(usual) and break_tie(edit sheet, usual) { working.record(:break_tie, sheet) }
+  if baseline is some(plan) and break_tie(edit sheet, plan) { working.record(:break_tie, sheet) }
   read_off(sheet, working)
 }
 
@@ -89,13 +89,13 @@ spec fn lacks_rivals(times: Times, pair: Pair, narrowed: Times) -> Bool {
 
 // Every full set of zeros is as good as any other, so finding the one with the fewest changes is
 // just another table for the same method. Returns whether the pairs changed.
-fn break_tie(edit sheet: Worksheet, usual: Plan) -> Bool {
+fn break_tie(edit sheet: Worksheet, baseline: Plan) -> Bool {
   proved require sheet.is_finished()
   claim sheet.is_finished() and sheet.times == old sheet.times
   claim sheet.row_cuts == old sheet.row_cuts and sheet.column_cuts == old sheet.column_cuts
   claim result == (sheet.pairs != old sheet.pairs)
 
-  changes = table_of_changes(sheet, usual)
+  changes = table_of_changes(sheet, baseline)
   closest = solve(changes).plan
   if closest.total(changes) == sheet.pairs.total(changes) { return false }
 
@@ -105,7 +105,7 @@ fn break_tie(edit sheet: Worksheet, usual: Plan) -> Bool {
   true
 }
 
-fn table_of_changes(sheet: Worksheet, usual: Plan) -> Times {
+fn table_of_changes(sheet: Worksheet, baseline: Plan) -> Times {
   claim result.couriers == sheet.side and result.orders == sheet.side
   claim every row in 0..sheet.side {
     every column in 0..sheet.side {
@@ -115,18 +115,18 @@ fn table_of_changes(sheet: Worksheet, usual: Plan) -> Times {
 
   rows = List.filled_by(
     sheet.side,
-    row => List.filled_by(sheet.side, column => change_at(sheet, usual, row, column)),
+    row => List.filled_by(sheet.side, column => change_at(sheet, baseline, row, column)),
   )
   Times { couriers: sheet.side, orders: sheet.side, rows }
 }
 
-// Returns 1 if this zero gives its order something other than the usual, and none if it isn't a
-// zero.
-fn change_at(sheet: Worksheet, usual: Plan, row: Size, column: Size) -> Minutes? {
+// Returns 1 if this zero gives its order something other than the baseline does, and none if it
+// isn't a zero.
+fn change_at(sheet: Worksheet, baseline: Plan, row: Size, column: Size) -> Minutes? {
   if sheet.value(row, column) != 0 { return none }
-  if column >= usual.couriers.size { return 0 }
+  if column >= baseline.couriers.size { return 0 }
   courier = if sheet.times.allows(row, column) { some(row) } else { none }
-  if courier == usual.couriers[column] { 0 } else { 1 }
+  if courier == baseline.couriers[column] { 0 } else { 1 }
 }
 
 pub spec fn with_pair(plan: Plan, pair: Pair) -> Plan {

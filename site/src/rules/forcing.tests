@@ -18,13 +18,13 @@ test "of the plans that tie, it disturbs the fewest orders" (seed: u32) {
   times = random_times(each(3, 4), each(3, 4), seed)
   pair = Pair { courier: 1, order: 0 }
   if not times.allows(1, 0) { return }
-  usual = solve(times).plan
-  ranks = all_plans(times).filter(plan => plan.has(pair)).map(plan => rank(times, plan, usual))
-  expect ranks.min() == rank(times, forced(times, 1, 0), usual)
+  baseline = solve(times).plan
+  ranks = all_plans(times).filter(plan => plan.has(pair)).map(plan => rank(times, plan, baseline))
+  expect ranks.min() == rank(times, forced(times, 1, 0), baseline)
 }
 
-fn rank(times: Times, plan: Plan, usual: Plan) -> (Int, Int, Int) {
-  changed = List.filled_by(times.orders, order => plan.couriers[order] != usual.couriers[order])
+fn rank(times: Times, plan: Plan, baseline: Plan) -> (Int, Int, Int) {
+  changed = List.filled_by(times.orders, order => plan.couriers[order] != baseline.couriers[order])
   (-plan.served(), plan.total(times), changed.count(it => it))
 }
 

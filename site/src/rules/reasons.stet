@@ -1,60 +1,65 @@
 // Why an order did or didn't get its nearest courier, found by trying the alternative.
+//
+// A `baseline` is the plan that others are compared with: the best plan, or the real dispatch.
 import ./forcing { is_unbeaten_with, is_best_with, solve_forced, with_pair }
 import ./plan { Plan, is_allowed, is_as_good, is_best, total_minutes }
 import ./times { Minutes, Pair, Times }
 
-// How much worse one plan is than another. The minutes can be negative if fewer orders are served.
+// How much worse a rival plan is than the baseline: the orders that it loses, and the minutes that
+// it adds. The minutes can be negative if it serves fewer. Either can be if the baseline is the
+// real dispatch, which a rival may beat.
 pub data Loss { orders: Int, minutes: Int }
 pub Loss is Ordered
 
 pub const no_loss = Loss { orders: 0, minutes: 0 }
 
 // The rival serves this many orders fewer, and its cells in the table add up to this much more.
-pub spec fn Loss.is_between(self, times: Times, best: Plan, rival: Plan) -> Bool {
-  rival.served() + @orders == best.served()
-    and total_minutes(times, best.couriers) + @minutes == total_minutes(times, rival.couriers)
+pub spec fn Loss.is_between(self, times: Times, baseline: Plan, rival: Plan) -> Bool {
+  rival.served() + @orders == baseline.served()
+    and total_minutes(times, baseline.couriers) + @minutes == total_minutes(times, rival.couriers)
 }
 
-pub fn loss_of(times: Times, best: Plan, rival: Plan) -> Loss {
-  claim result.is_between(times, best, rival)
+pub fn loss_of(times: Times, baseline: Plan, rival: Plan) -> Loss {
+  claim result.is_between(times, baseline, rival)
 
   // The page never has to show a plan that beats the one that it calls best.
-  claim if is_best(times, best) and is_allowed(times, rival) {
+  claim if is_best(times, baseline) and is_allowed(times, rival) {
     result.orders > 0 or (result.orders == 0 and result.minutes >= 0)
   }
 
   Loss {
-    orders: Int(best.served()) - rival.served(),
-    minutes: rival.total(times) - best.total(times),
+    orders: Int(baseline.served()) - rival.served(),
+    minutes: rival.total(times) - baseline.total(times),
   }
 }
 
 // The best that can be done if the pair is forced.
 pub data WhatIf { pair: Pair, plan: Plan, loss: Loss }
 
-pub fn what_if(times: Times, best: Plan, pair: Pair) -> WhatIf {
+pub fn what_if(times: Times, baseline: Plan, pair: Pair) -> WhatIf {
   require times.allows(pair.courier, pair.order)
   claim result.pair == pair and is_best_with(times, pair, result.plan)
-  claim result.loss.is_between(times, best, result.plan)
+  claim result.loss.is_between(times, baseline, result.plan)
 
-  plan = solve_forced(times, pair, best).plan
-  WhatIf { pair, loss: loss_of(times, best, plan), plan }
+  plan = solve_forced(times, pair, baseline).plan
+  WhatIf { pair, loss: loss_of(times, baseline, plan), plan }
 }
 
 pub type Reason = unreachable | got_nearest | passed_over(WhatIf)
 
-// Of several couriers who are equally near, this tries the one who'd be easiest to send. The usual
-// plan is the best one, or else the real dispatch. A tie between couriers goes to the one who's
-// listed first, unless `stays_close` asks for the fewest changes from the usual plan.
-pub fn reason_for(times: Times, usual: Plan, order: Size, stays_close: Bool = false) -> Reason {
+// Of several couriers who are equally near, this tries the one who'd be easiest to send. A tie
+// between couriers goes to the one who's listed first, unless `stays_close` asks for the fewest
+// changes from the baseline.
+pub fn reason_for(times: Times, baseline: Plan, order: Size, stays_close: Bool = false) -> Reason {
   claim match result {
     :unreachable => shortest_wait(times, order) is none
-    :got_nearest => usual.wait(times, order) is some(wait) and shortest_wait(times, order) == wait
+    :got_nearest =>
+      baseline.wait(times, order) is some(wait) and shortest_wait(times, order) == wait
     :passed_over(other) => other.pair.order == order
       and times.minutes(other.pair.courier, order) == shortest_wait(times, order)
-      and usual.wait(times, order) != shortest_wait(times, order)
+      and baseline.wait(times, order) != shortest_wait(times, order)
       and is_best_with(times, other.pair, other.plan)
-      and other.loss.is_between(times, usual, other.plan)
+      and other.loss.is_between(times, baseline, other.plan)
   }
 
   // The cost is never overstated: no plan that sends any of the nearest couriers does better.
@@ -67,21 +72,21 @@ pub fn reason_for(times: Times, usual: Plan, order: Size, stays_close: Bool = fa
   }
 
   shortest = shortest_wait(times, order) else return :unreachable
-  if usual.wait(times, order) == shortest { return :got_nearest }
-  :passed_over(easiest_to_send(times, usual, order, shortest, stays_close))
+  if baseline.wait(times, order) == shortest { return :got_nearest }
+  :passed_over(easiest_to_send(times, baseline, order, shortest, stays_close))
 }
 
 // Of the couriers who are this many minutes from the order, tries the one who costs least to send.
 fn easiest_to_send(
   times: Times,
-  usual: Plan,
+  baseline: Plan,
   order: Size,
   minutes: Minutes,
   stays_close: Bool,
 ) -> WhatIf {
   claim result.pair.order == order and times.minutes(result.pair.courier, order) == minutes
   claim is_best_with(times, result.pair, result.plan)
-    and result.loss.is_between(times, usual, result.plan)
+    and result.loss.is_between(times, baseline, result.plan)
   claim every courier in 0..times.couriers {
     if times.minutes(courier, order) == minutes {
       is_unbeaten_with(times, Pair { courier, order }, result.plan)
@@ -94,7 +99,7 @@ fn easiest_to_send(
       found.pair.order == order
         and times.minutes(found.pair.courier, order) == minutes
         and is_best_with(times, found.pair, found.plan)
-        and found.loss.is_between(times, usual, found.plan)
+        and found.loss.is_between(times, baseline, found.plan)
     }
 
     invariant every earlier in 0..courier {
@@ -105,9 +110,9 @@ fn easiest_to_send(
     }
 
     if times.minutes(courier, order) != minutes { continue }
-    tried = what_if(times, usual, Pair { courier, order })
+    tried = what_if(times, baseline, Pair { courier, order })
     if easiest is some(found) and found.loss <= tried.loss {
-      is_closer = tried.plan.changes_from(usual) < found.plan.changes_from(usual)
+      is_closer = tried.plan.changes_from(baseline) < found.plan.changes_from(baseline)
       if not (stays_close and found.loss == tried.loss and is_closer) { continue }
     }
 
@@ -154,13 +159,13 @@ pub fn shortest_wait(times: Times, order: Size) -> Minutes? {
 
 // Returns the order with most to complain of: one that could have been served and wasn't, or else
 // the one that waits longest beyond its nearest courier's time.
-pub fn most_aggrieved(times: Times, best: Plan) -> Size {
-  List.filled_by(times.orders, order => order).min_by(order => -grievance(times, best, order))
+pub fn most_aggrieved(times: Times, baseline: Plan) -> Size {
+  List.filled_by(times.orders, order => order).min_by(order => -grievance(times, baseline, order))
     else panic("a table has at least one order")
 }
 
-fn grievance(times: Times, best: Plan, order: Size) -> Int {
+fn grievance(times: Times, baseline: Plan, order: Size) -> Int {
   shortest = shortest_wait(times, order) else return 0
-  wait = best.wait(times, order) else return Int.max_value()
+  wait = baseline.wait(times, order) else return Int.max_value()
   wait - shortest
 }

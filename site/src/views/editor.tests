@@ -11,7 +11,7 @@ test "the best plan is marked in the table, and follows a new time" {
   enter(tab, "Ben to Sam", "1")
   expect summary(tab) == "5 of 5 served in 36 minutes"
   tab.click("Cross out")
-  expect tab.texts(css("#times .chosen")) == ["4", "1", "8", "8", "15"]
+  expect tab.texts(css("#times .cell.best")) == ["4", "1", "8", "8", "15"]
 }
 
 test "a crossed-out pairing isn't used, and comes back with its minutes" {

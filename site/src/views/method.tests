@@ -106,8 +106,8 @@ test "the whole page uses the best plan that's closest to the marks, and the rep
   paste_table(tab, "Courier,Priya,Sam / Ana,4,5* / Ben,6*,7")
   tab.click("Total")
   expect joined(tab, "pair") == ["Ana-Sam", "Ben-Priya"]
-  expect tab.texts(css("#force .usual")) == ["5 best", "6 best"]
-  expect tab.texts(css("#nearest .usual")) == ["5", "6"]
+  expect tab.texts(css("#force .cell.best")) == ["5 best", "6 best"]
+  expect tab.texts(css("#nearest .cell.best")) == ["5", "6"]
   tab.click("Back")
   expect tab.is_visible("Break a tie")
     and tab.has_text(css(".narration"), "closer to the real dispatch")
@@ -116,7 +116,7 @@ test "the whole page uses the best plan that's closest to the marks, and the rep
   tab.click("Next")
   mark(tab, ["Ana to Priya", "Ben to Sam"])
   expect tab.is_disabled("Next") and joined(tab, "pair") == ["Ana-Priya", "Ben-Sam"]
-  expect tab.texts(css("#nearest .usual")) == ["4", "7"]
+  expect tab.texts(css("#nearest .cell.best")) == ["4", "7"]
 
   // This brings back the step that breaks the tie, and the replay stays at its end.
   tab.click("Total")

@@ -15,7 +15,7 @@ pub view NearestFirst() {
       </p>
       <Matrix label="Nearest-first's picks">
         view cell(pair, minutes) {
-          <td class="cell" class.picked={@plan.has(pair)} class.usual={desk.best.plan.has(pair)}>
+          <td class="cell" class.picked={@plan.has(pair)} class.best={desk.best.plan.has(pair)}>
             "{minutes}"
           </td>
         }

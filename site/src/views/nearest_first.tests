@@ -12,7 +12,7 @@ test "each customer's two waits are shown side by side" {
     "5 of 5 served in 71 minutes",
   ]
   expect tab.texts(css("#nearest .picked")) == ["4", "23", "11", "21", "12"]
-  expect tab.texts(css("#nearest .usual")) == ["11", "9", "8", "8", "15"]
+  expect tab.texts(css("#nearest .cell.best")) == ["11", "9", "8", "8", "15"]
   expect tab.texts(css("#nearest .delivery.best"))
     == ["Ben, 9 min", "Eli, 15 min", "Cleo, 8 min", "Ana, 11 min", "Dev, 8 min"]
   expect tab.texts(css("#nearest .delivery.rival"))

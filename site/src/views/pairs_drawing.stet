@@ -68,7 +68,7 @@ pub view PairsDrawing(board: Board, best: Plan, before: Worksheet, step: Step) {
             if @is_finished {
               <Wait
                 wait={@pairs.wait(board.times(), column)}
-                usual={best.wait(board.times(), column)}
+                best_wait={best.wait(board.times(), column)}
               />
             }
           </span>
@@ -79,8 +79,8 @@ pub view PairsDrawing(board: Board, best: Plan, before: Worksheet, step: Step) {
 }
 
 // If a forced pairing has changed the wait, this shows by how much.
-view Wait(wait: Minutes?, usual: Minutes?) {
-  live effect = effect_of(usual, wait)
+view Wait(wait: Minutes?, best_wait: Minutes?) {
+  live effect = effect_of(best_wait, wait)
 
   <b class="wait" class.worse={wait is none or @effect.is_worse()}>
     {wait_text(wait)}

@@ -15,7 +15,7 @@ pub view RealDispatch() {
         </p>
         <Matrix label="Who was really sent">
           view cell(pair, minutes) {
-            <td class="cell" class.picked={real.has(pair)} class.usual={desk.best.plan.has(pair)}>
+            <td class="cell" class.picked={real.has(pair)} class.best={desk.best.plan.has(pair)}>
               "{minutes}"
               if real.has(pair) { <Mark/> }
             </td>

@@ -22,7 +22,7 @@ test "each customer's real wait is shown beside the best plan's" {
     "5 of 5 served in 71 minutes",
   ]
   expect tab.texts(css("#real .picked:has(.mark)")) == ["4", "23", "11", "21", "12"]
-  expect tab.texts(css("#real .usual")) == ["11", "9", "8", "8", "15"]
+  expect tab.texts(css("#real .cell.best")) == ["11", "9", "8", "8", "15"]
   expect tab.texts(css("#real .delivery.best"))
     == ["Ben, 9 min", "Eli, 15 min", "Cleo, 8 min", "Ana, 11 min", "Dev, 8 min"]
   expect tab.texts(css("#real .delivery.rival"))

@@ -39,6 +39,6 @@ input:focus, .cell button:focus-visible { outline: 2px solid var(--foreground); 
 input::placeholder { font-size: 0.8rem; opacity: 0.6; }
 
 .cell { transition: background-color 0.3s; }
-.chosen { background-color: var(--best); color: var(--card); font-weight: 700; }
+.best { background-color: var(--best); color: var(--card); font-weight: 700; }
 .marked { box-shadow: inset 0 0 0 2px var(--real), inset 0 0 0 4px var(--card); font-weight: 700; }
 .cell.marked :hover { box-shadow: none; }

@@ -109,7 +109,7 @@ view TimeCell(pair: Pair, cell: Cell, label: Str, mode: Mode) {
   <td
     class="cell"
     class.crossed={cell.is_crossed}
-    class.chosen={desk.best.plan.has(pair)}
+    class.best={desk.best.plan.has(pair)}
     class.marked={cell.is_marked}
   >
     match mode {

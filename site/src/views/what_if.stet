@@ -38,9 +38,9 @@ pub view WhatIf() {
 
 view Choice(pair: Pair, minutes: Minutes) {
   live is_forced = desk.board.forced == pair
-  live is_usual = desk.best.plan.has(pair)
+  live is_best = desk.best.plan.has(pair)
 
-  <td class="cell" class.picked={@is_forced} class.usual={@is_usual}>
+  <td class="cell" class.picked={@is_forced} class.best={@is_best}>
     <button
       class="plain"
       aria-label="Force {pair_text(desk.board, pair)}"
@@ -50,7 +50,7 @@ view Choice(pair: Pair, minutes: Minutes) {
     >
       "{minutes} "
       <small id="loss-{pair.courier}-{pair.order}">
-        if @is_usual {
+        if @is_best {
           "best"
         } else {
           {loss_text(what_if(desk.times, desk.best.plan, pair).loss)}

@@ -33,7 +33,7 @@ test "each cell says what forcing it would cost" {
   }
 
   expect tab.texts(css("#force .cell small")) == ["−1 order", "best", "best", "+2 min"]
-  expect tab.texts(css("#force .usual")) == ["5 best", "6 best"]
+  expect tab.texts(css("#force .cell.best")) == ["5 best", "6 best"]
   enter(tab, "Courier 3 to Order 1", "6")
   expect tab.texts(css("#force .cell small")).sorted() == ["best", "best", "tie", "−1 order"]
 }

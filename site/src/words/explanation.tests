@@ -99,11 +99,11 @@ fn plain_answer(times: Times, best: Plan, rival: Plan, asking: Size) -> List<Tex
   lines
 }
 
-fn plain_changes(times: Times, usual: Plan, rival: Plan, asking: Size) -> List<Text> {
-  (before, after) = (waits(times, usual), waits(times, rival))
+fn plain_changes(times: Times, baseline: Plan, rival: Plan, asking: Size) -> List<Text> {
+  (before, after) = (waits(times, baseline), waits(times, rival))
   var lines = List<Text>()
   for order in 0..times.orders {
-    if usual.couriers[order] == rival.couriers[order] { continue }
+    if baseline.couriers[order] == rival.couriers[order] { continue }
     line = if after[order] is some(now) {
       "- Order {order + 1} gets {sent_to(rival, order)}: {change(before[order], now)}"
     } else {

@@ -72,13 +72,13 @@ test "a tie is only said to be broken if fewer customers' couriers then change" 
   for seed in 0..300 {
     times = random_times(5, 5, u32(seed))
     if not times.allows(1, 0) { continue }
-    usual = solve(times).plan
-    steps = solve_forced(times, Pair { courier: 1, order: 0 }, usual).steps
+    best = solve(times).plan
+    steps = solve_forced(times, Pair { courier: 1, order: 0 }, best).steps
     index = steps.find_where(step => step.move is :break_tie) else continue
     changes = steps[index - 1..index + 1].map(step => {
       List
         .filled_by(5, order => order)
-        .count(order => step.sheet.real_courier(order) != usual.couriers[order])
+        .count(order => step.sheet.real_courier(order) != best.couriers[order])
     })
 
     expect changes[1] < changes[0]
