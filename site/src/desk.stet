@@ -5,8 +5,9 @@ import widgets/toasts
 import extra/undo
 
 import ./rules/board { Board, Refusal }
+import ./rules/closest { solve_closest }
 import ./rules/examples { Example }
-import ./rules/forcing { solve_closest, solve_forced }
+import ./rules/forcing { solve_forced }
 import ./rules/times { Pair }
 
 var history = undo.History<Board>.new()

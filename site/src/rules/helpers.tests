@@ -10,7 +10,7 @@ pub fn times_of(text: Str) -> Times {
     rows.push(line.words().list().map(word => Minutes.of(try word.to_int())))
   }
 
-  Times.from_rows(rows) else panic("a test's table is a rectangle")
+  Times { couriers: Count(rows.size), orders: Count(rows[0].size), rows }
 }
 
 // Writes a bare grid, whose people get names such as "Courier 1" when it's read.
@@ -66,4 +66,10 @@ pub fn random_dispatch(times: Times, seed: u32) -> Plan? {
   var rng = random.new(seed)
   plans = all_plans(times).filter(plan => plan.served() > 0)
   if plans.is_empty() { none } else { plans[rng.below(plans.size)] }
+}
+
+// Sorts plans by the most served, then the lowest total, then the fewest changes from the baseline.
+pub fn rank(times: Times, plan: Plan, baseline: Plan) -> (Int, Int, Int) {
+  changed = List.filled_by(times.orders, order => plan.couriers[order] != baseline.couriers[order])
+  (-plan.served(), plan.total(times), changed.count(it => it))
 }

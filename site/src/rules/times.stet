@@ -15,14 +15,6 @@ pub Pair is Json
 pub data Times { couriers: Count, orders: Count, rows: List<List<Minutes?>> }
   where rows.size == couriers and every row in rows { row.size == orders }
 
-// Returns none unless the rows make a rectangle of a size that's allowed.
-pub fn Times.from_rows(take rows: List<List<Minutes?>>) -> Times? {
-  couriers = try Count.of(rows.size)
-  orders = try Count.of(rows[0].size)
-  if rows.any(row => row.size != orders) { return none }
-  Times { couriers, orders, rows }
-}
-
 // Returns none for a pairing that's crossed out, or that isn't in the table at all.
 pub fn Times.minutes(self, courier: Size, order: Size) -> Minutes? {
   claim result
