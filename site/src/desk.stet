@@ -4,10 +4,11 @@ import widgets/toasts
 
 import extra/undo
 
-import ./rules/board { Board, Refusal }
+import ./rules/board { Board }
 import ./rules/closest { solve_closest }
 import ./rules/examples { Example }
 import ./rules/forcing { solve_forced }
+import ./rules/refusal { Refusal }
 import ./rules/times { Pair }
 
 var history = undo.History<Board>.new()

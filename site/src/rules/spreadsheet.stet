@@ -2,7 +2,9 @@
 // cells.
 import csv
 import unicode
-import ./board { Board, Cell, Refusal, Side, read_cell }
+import ./board { Board, Side }
+import ./cell { Cell, read_cell }
+import ./refusal { Refusal }
 import ./times { Pair }
 
 type Row = List<Text>

@@ -5,7 +5,8 @@ import icons { Icon }
 import extra/data_table/cells
 import ../desk
 import ../entries { Field, typed_text }
-import ../rules/board { Board, Cell, Side }
+import ../rules/board { Board, Side }
+import ../rules/cell { Cell }
 import ../rules/times { Pair }
 import ./mark { Mark }
 
