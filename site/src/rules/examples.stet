@@ -1,6 +1,6 @@
 // Tables to start from, each of which shows something different.
 import ./board { Board }
-import ./spreadsheet { read_board }
+import ./spreadsheet/reading { read_board }
 
 pub table Example | title: Str      | lesson: Str {
   dinner_rush     | "Dinner rush"   | "The nearest courier is needed elsewhere."

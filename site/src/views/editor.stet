@@ -5,7 +5,7 @@ import ../desk
 import ../picking
 import ../rules/board { Side }
 import ../rules/examples { Example }
-import ../rules/spreadsheet { write_board }
+import ../rules/spreadsheet/writing { write_board }
 import ../words/comparison { score_text }
 import ./combine_dialog { CombineDialog }
 import ./copying

@@ -2,7 +2,9 @@
 import widgets/dialog
 import ../desk
 import ../rules/board { Board }
-import ../rules/spreadsheet { Headings, guess_headings, read_board, text_to_read }
+import ../rules/spreadsheet/guessing { Headings, guess_headings }
+import ../rules/spreadsheet/reading { read_board }
+import ../rules/spreadsheet/writing { text_to_read }
 import ../words/phrases { listed }
 
 type Reading = board(Board) | problem(Text)

@@ -1,6 +1,6 @@
 import ../rules/hungarian { solve }
 import ../rules/nearest { nearest_first }
-import ../rules/spreadsheet { read_board }
+import ../rules/spreadsheet/reading { read_board }
 
 test "one customer may be delayed while two others are stranded" {
   board = read_board("""

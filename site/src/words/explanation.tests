@@ -1,6 +1,6 @@
 import ../rules/helpers { SmallCount, all_plans, csv_of, random_dispatch, random_times }
 import ../rules/hungarian { solve }
-import ../rules/spreadsheet { read_board }
+import ../rules/spreadsheet/reading { read_board }
 
 fn answer(csv: Str, order: Size) -> List<Text> {
   board = read_board(csv)

@@ -2,7 +2,7 @@ import ../rules/examples { Example }
 import ../rules/forcing { solve_forced }
 import ../rules/helpers { SmallCount, csv_of, random_times }
 import ../rules/hungarian { solve }
-import ../rules/spreadsheet { read_board }
+import ../rules/spreadsheet/reading { read_board }
 import ../rules/times { Pair }
 
 fn story(board: Board) -> List<Narration> {

@@ -1,4 +1,4 @@
-import ../spreadsheet { read_board }
+import ../spreadsheet/reading { read_board }
 
 // A slash stands for a new line.
 fn board_of(cells: Str) -> Board { read_board(cells.replace(" / ", "\n")) }
