@@ -1,5 +1,5 @@
-import test_tabs { BrowserTab, css, open_blank_tab, open_tab, role }
-import ./views/helpers { enter }
+import test_tabs { BrowserTab, css, open_tab, role }
+import ./views/helpers { Device, enter, names, open_on, paste_table }
 
 with test_tabs
 
@@ -18,8 +18,7 @@ test "the key for Undo drops an unfinished entry first, and nothing else" {
 
 test "a name with a line break isn't mistaken for an unfinished entry" {
   tab = open_tab("/")
-  tab.paste("Ana to Priya", "\t\"Ida\nFlat 2\"\nLou\t11")
-  tab.click("Replace the table")
+  paste_table(tab, "\t\"Ida\nFlat 2\"\nLou\t11")
   tab.press_in("Name of order 1", "ctrl+z")
   expect tab.value("Name of order 1") == "Priya"
 }
@@ -29,9 +28,9 @@ test "Undo can take away the very column whose name is being typed" {
   tab.click("Add order")
   tab.type("Name of order 6", "Uma")
   tab.press("ctrl+z")
-  expect tab.texts(css("#times thead .name")).last() == "Order 6"
+  expect names(tab, :orders).last() == "Order 6"
   tab.press("ctrl+z")
-  expect tab.texts(css("#times thead .name")) == ["Priya", "Quinn", "Rosa", "Sam", "Tom"]
+  expect names(tab, :orders) == ["Priya", "Quinn", "Rosa", "Sam", "Tom"]
 }
 
 // Unlike `type`, this leaves it to the page whether the keys replace what's in the field.
@@ -75,19 +74,6 @@ test "whatever was entered, and wherever Enter leaves the focus, the next key re
 
 // The rest are of a click or a tap in the middle of an entry. They need layout, so they run in
 // Chromium.
-
-type Device = laptop | phone
-
-fn open_on(device: Device) -> BrowserTab {
-  tab = open_blank_tab()
-  if device == :phone { tab.add_touch_screen() }
-  tab.resize(if device == :phone { 390 } else { 1280 }, 800)
-  tab.visit("/")
-
-  // This needs Chromium, so it keeps a test out of the simulated browser, where nothing moves.
-  tab.set_reduced_motion(true)
-  tab
-}
 
 // Unlike `click` and `tap`, this goes on if the control moves, which a select may do once it's
 // open.

@@ -1,6 +1,8 @@
 // Whether names can be read. These tests need layout, so they run in Chromium.
 import test_tabs { BoundingBox, BrowserTab, css, open_tab, wait }
-import ./views/helpers { combine, mark, paste_table, pick_orders, start_paste }
+import ./views/helpers {
+  combine, is_within, mark, open_diagonal, order_numbers, paste_table, pick_orders, start_paste,
+}
 
 with test_tabs
 
@@ -15,8 +17,7 @@ fn open_with(couriers: [Text], orders: [Text], width: Int) -> BrowserTab {
 
   tab = open_tab("/")
   tab.resize(width, 800)
-  start_paste(tab, lines.join("\n"))
-  tab.click("Replace the table")
+  paste_table(tab, lines.join("\n"))
   mark(tab, ["{couriers[0]} to {orders[0]}"])
   tab
 }
@@ -24,14 +25,13 @@ fn open_with(couriers: [Text], orders: [Text], width: Int) -> BrowserTab {
 test "twelve couriers and twelve order numbers can all be read" {
   set_time_limit(2m)
   couriers = List.filled_by(12, index => "Courier {index + 1}")
-  orders = List.filled_by(12, index => "ORD-{482_100 + index}")
-  tab = open_with(couriers, orders, each(1280, 390))
+  tab = open_with(couriers, order_numbers, each(1280, 390))
   for table in tables {
     expect not tab.overflows_horizontally(css("{table} :is(th, th *)"))
-    expect tab.texts(css("{table} th")) == orders + couriers
+    expect tab.texts(css("{table} th")) == order_numbers + couriers
   }
 
-  expect tab.texts(css("#drawing .name")) == couriers + orders
+  expect tab.texts(css("#drawing .name")) == couriers + order_numbers
   expect not tab.overflows_horizontally(css("#drawing .name"))
   expect not tab.overflows_horizontally(css("html"))
 }
@@ -43,14 +43,6 @@ fn open_named(stem: Str, width: Int) -> BrowserTab {
   tab.click("Force {stem}M to {stem}G")
   tab.click("Total")
   tab
-}
-
-// A pixel is allowed for rounding.
-fn is_within(inner: BoundingBox, outer: BoundingBox) -> Bool {
-  inner.x + 1.0 >= outer.x
-    and inner.y + 1.0 >= outer.y
-    and inner.x + inner.width <= outer.x + outer.width + 1.0
-    and inner.y + inner.height <= outer.y + outer.height + 1.0
 }
 
 test "any name is whole, in its own place, and in view beside the couriers" {
@@ -130,21 +122,6 @@ test "the arrows never leave the focus in a cell that's behind the couriers' nam
   }
 }
 
-const order_numbers: List<Text> = List.filled_by(12, index => "ORD-{482_100 + index}")
-
-// Each courier is 1 minute from the order in the same place, and 9 from the rest.
-fn open_diagonal(width: Int) -> BrowserTab {
-  rows = List.filled_by(12, row => {
-    times = List.filled_by(12, column => if row == column { "1" } else { "9" })
-    "Courier {row + 1},{times.join(",")}"
-  })
-
-  tab = open_tab("/")
-  tab.resize(width, 800)
-  paste_table(tab, "Courier,{order_numbers.join(",")} / {rows.join(" / ")}")
-  tab
-}
-
 test "every name can be read in the real dispatch of twelve orders" {
   set_time_limit(3m)
   tab = open_diagonal(each(1280, 390))
@@ -153,41 +130,4 @@ test "every name can be read in the real dispatch of twelve orders" {
   expect tab.texts(css("#real .waits .name")) == order_numbers
   expect not tab.overflows_horizontally(css("#real :is(.panel, .waits, th, .name, .waits td)"))
   expect not tab.overflows_horizontally(css("html"))
-}
-
-// The worksheet's cell is within its scroller, and isn't behind the couriers' names.
-fn is_in_view(tab: BrowserTab, row: Int, column: Int) -> Bool {
-  wait(100ms)
-  line = "#worksheet tbody tr:nth-child({row + 1})"
-  cell = tab.bounding_box(css("{line} td:nth-of-type({column + 1})"))
-  name = tab.bounding_box(css("{line} th"))
-  is_within(cell, tab.bounding_box(css("#method .scroller")))
-    and name.x + name.width <= cell.x + 1.0
-}
-
-test "the cell that a step pairs is kept in view, forward and back, and the page stays still" {
-  set_time_limit(3m)
-  tab = open_diagonal(each(1280, 390))
-  tab.focus(css("#play"))
-  heading = tab.bounding_box(css("h1"))
-  for _ in 0..2 { tab.press("n") }
-  for place in 0..12 {
-    tab.press("n")
-    expect tab.is_visible("Match Courier {place + 1} with {order_numbers[place]}")
-    expect is_in_view(tab, place, place) and tab.bounding_box(css("h1")) == heading
-  }
-
-  expect not is_in_view(tab, 0, 0)
-  for place in reverse 0..11 {
-    tab.press("b")
-    expect is_in_view(tab, place, place) and tab.bounding_box(css("h1")) == heading
-  }
-}
-
-test "that cell stays in view when the window narrows" {
-  set_time_limit(3m)
-  tab = open_diagonal(1280)
-  tab.type("Step", "15")
-  tab.resize(390, 800)
-  expect is_in_view(tab, 11, 11)
 }

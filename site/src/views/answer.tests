@@ -1,7 +1,18 @@
 import test_tabs { BrowserTab, css, open_tab, role }
-import ./helpers { mark, mark_dinner_rush, open_example, paste_table, start_paste }
+import ./helpers { mark, mark_dinner_rush, open_example, paste_table }
 
 with test_tabs
+
+fn answer_to(tab: BrowserTab, customer: Str) -> List<Text> {
+  tab.click(role(:tab, customer))
+  tab.texts(css("#answer :is(h3, p, li)"))
+}
+
+fn copy_answer_to(tab: BrowserTab, customer: Str) -> Text {
+  tab.click(role(:tab, customer))
+  tab.click("Copy answer")
+  tab.copied() else panic("nothing was copied")
+}
 
 test "the page opens on the customer with most to complain of" {
   tab = open_tab("/")
@@ -18,27 +29,16 @@ test "the page opens on the customer with most to complain of" {
 
 test "the answer can be copied" {
   tab = open_tab("/")
-  tab.click(role(:tab, "Sam"))
-  tab.click("Copy answer")
-  expect tab.copied()
+  expect copy_answer_to(tab, "Sam")
     == "Sam did get the nearest courier\n"
       + "Sam waits 11 minutes for Ana. Nobody who can take this order is nearer."
 }
 
 test "a copied answer says plainly who is no longer served" {
   tab = open_tab("/")
-  start_paste(tab, "Courier,Priya,Sam / Ana,4,3")
-  tab.click("Replace the table")
-  tab.click(role(:tab, "Priya"))
-  tab.click("Copy answer")
-  expect (tab.copied() else "").contains(
-    "\n- Priya gets Ana: now served\n- Sam is no longer served\n"
-  )
-}
-
-fn answer_to(tab: BrowserTab, customer: Str) -> List<Text> {
-  tab.click(role(:tab, customer))
-  tab.texts(css("#answer :is(h3, p, li)"))
+  paste_table(tab, "Courier,Priya,Sam / Ana,4,3")
+  expect copy_answer_to(tab, "Priya")
+    .contains("\n- Priya gets Ana: now served\n- Sam is no longer served\n")
 }
 
 test "an answer says who really came, and that dispatch got it wrong" {
@@ -154,9 +154,7 @@ test "a copied answer tells what really happened, and ends with the finding" {
   tab = open_tab("/")
   paste_table(tab, "Courier,Priya,Sam / Ana,4,5* / Ben,6*,x")
   expect answer_to(tab, "Sam")[0] == "Sam did get the nearest courier"
-  tab.click(role(:tab, "Priya"))
-  tab.click("Copy answer")
-  expect tab.copied() == """
+  expect copy_answer_to(tab, "Priya") == """
       Why didn't Priya get Ana?
       Ana was nearest, 4 minutes away, but went to Sam. Priya waited 6 minutes for Ben.
       If Ana had gone to Priya, then at best:
@@ -165,12 +163,6 @@ test "a copied answer tells what really happened, and ends with the finding" {
       Only 1 order could have been served, rather than 2.
       No best plan gives Priya a nearest courier.
       """
-}
-
-fn copy_answer_to(tab: BrowserTab, customer: Str) -> Text {
-  tab.click(role(:tab, customer))
-  tab.click("Copy answer")
-  tab.copied() else panic("nothing was copied")
 }
 
 test "an answer is in the past tense with a finding, until the marks are cleared" {

@@ -1,11 +1,11 @@
 import test_tabs { BrowserTab, css, open_tab, role }
-import ./helpers { combine, enter, mark, marks, paste_table, pick_orders, real_summary, summary }
+import ./helpers {
+  combine, enter, mark, marks, names, paste_table, pick_orders, real_summary, summary,
+}
 
 with test_tabs
 
 const dinner_orders: List<Text> = ["Priya", "Quinn", "Rosa", "Sam", "Tom"]
-
-fn orders(tab: BrowserTab) -> List<Text> { tab.texts(css("#times thead .name")) }
 
 fn column(tab: BrowserTab, order: Int) -> List<Text> {
   List.filled_by(tab.count(css("#times tbody tr")), row => tab.value(css("#time-{row}-{order}")))
@@ -19,13 +19,13 @@ test "two orders become one, which the answer turns to, in one step of Undo" {
   tab = open_tab("/")
   tab.click(role(:tab, each("Priya", "Rosa", "Tom")))
   combine(tab, "Priya", "Tom")
-  expect orders(tab) == ["Priya + Tom", "Quinn", "Rosa", "Sam"]
+  expect names(tab, :orders) == ["Priya + Tom", "Quinn", "Rosa", "Sam"]
   expect column(tab, 0) == ["26", "20", "21", "8", "12"]
   expect summary(tab) == "4 of 4 served in 42 minutes"
   expect tab.texts(css("#nearest h3")) == ["Nearest-first adds 11 minutes"]
   expect tab.texts(css("#answer h3")) == ["Priya + Tom did get the nearest courier"]
   tab.click("Undo")
-  expect orders(tab) == dinner_orders and summary(tab) == "5 of 5 served in 51 minutes"
+  expect names(tab, :orders) == dinner_orders and summary(tab) == "5 of 5 served in 51 minutes"
   expect tab.is_disabled("Undo")
   tab.click("Redo")
   expect summary(tab) == "4 of 4 served in 42 minutes"
@@ -36,7 +36,7 @@ test "the names are in the table's order, whichever is picked first" {
   pick_orders(tab, "Sam", "Quinn")
   expect preview(tab) == "The combined order will be Quinn + Sam."
   tab.click("Combine")
-  expect orders(tab) == ["Priya", "Quinn + Sam", "Rosa", "Tom"]
+  expect names(tab, :orders) == ["Priya", "Quinn + Sam", "Rosa", "Tom"]
   expect column(tab, 1) == ["25", "✕", "13", "✕", "23"]
   expect summary(tab) == "4 of 4 served in 43 minutes"
   expect tab.has_text(css("#answer"), "Quinn + Sam waits 23 minutes for Eli.")
@@ -98,13 +98,13 @@ test "a combined order can be combined again, renamed and removed" {
   combine(tab, "Priya", "Rosa")
   expect forced(tab) == "Force Ana to Tom"
   combine(tab, "Priya + Rosa", "Tom")
-  expect orders(tab) == ["Priya + Rosa + Tom", "Quinn", "Sam"]
+  expect names(tab, :orders) == ["Priya + Rosa + Tom", "Quinn", "Sam"]
   expect column(tab, 0) == ["26", "23", "21", "26", "✕"]
   expect forced(tab) == "Force Ana to Priya + Rosa + Tom"
   enter(tab, "Name of order 1", "Mill House")
   expect tab.has_text(css("#answer h3"), "Mill House")
   tab.click("Remove order Mill House")
-  expect orders(tab) == ["Quinn", "Sam"]
+  expect names(tab, :orders) == ["Quinn", "Sam"]
 }
 
 test "picking an order twice is refused with the reason, and canceling leaves nothing to undo" {
@@ -115,7 +115,7 @@ test "picking an order twice is refused with the reason, and canceling leaves no
   tab.type("Second order", "Tom")
   expect not tab.is_disabled("Combine")
   if each(true, false) { tab.click("Cancel") } else { tab.press("escape") }
-  expect orders(tab) == dinner_orders and summary(tab) == "5 of 5 served in 51 minutes"
+  expect names(tab, :orders) == dinner_orders and summary(tab) == "5 of 5 served in 51 minutes"
   expect tab.is_disabled("Undo")
   tab.click("Combine orders")
   expect preview(tab) == "Pick two orders." and tab.is_disabled("Combine")
@@ -142,7 +142,7 @@ test "the picks stay with their orders while another tab changes the table" {
   expect first.is_disabled("Combine")
   first.type("Second order", "Sam + Tom")
   first.click("Combine")
-  expect orders(second) == ["Quinn + Sam + Tom", "Rosa"]
+  expect names(second, :orders) == ["Quinn + Sam + Tom", "Rosa"]
 }
 
 test "orders can be combined by keyboard alone, and the focus is never lost" {
@@ -154,13 +154,13 @@ test "orders can be combined by keyboard alone, and the focus is never lost" {
     tab.press(key)
   }
 
-  expect orders(tab) == ["Priya + Tom", "Sam"] and tab.is_focused("Combine orders")
+  expect names(tab, :orders) == ["Priya + Tom", "Sam"] and tab.is_focused("Combine orders")
   for key in ["enter", "down", "ctrl+z", "escape"] { tab.press(key) }
-  expect orders(tab) == ["Priya + Tom", "Sam"] and tab.is_focused("Combine orders")
+  expect names(tab, :orders) == ["Priya + Tom", "Sam"] and tab.is_focused("Combine orders")
   for key in ["enter", "down", "down", "tab", "down", "tab", "tab", "enter"] { tab.press(key) }
-  expect orders(tab) == ["Priya + Tom + Sam"] and tab.is_focused("Add order")
+  expect names(tab, :orders) == ["Priya + Tom + Sam"] and tab.is_focused("Add order")
   tab.press("ctrl+z")
-  expect orders(tab) == ["Priya + Tom", "Sam"]
+  expect names(tab, :orders) == ["Priya + Tom", "Sam"]
 }
 
 test "the button is beside Add order, on a laptop and on a phone" {
@@ -174,8 +174,7 @@ test "the button is beside Add order, on a laptop and on a phone" {
 test "an order can be picked even if its name has a line break or a run of spaces" {
   set_time_limit(2m)
   tab = open_tab("/")
-  tab.paste("Ana to Priya", "\t\"Ida\nFlat 2\"\tIda Flat 2\tIda  Flat 2\nLou\t1\t2\t3")
-  tab.click("Replace the table")
+  paste_table(tab, "\t\"Ida\nFlat 2\"\tIda Flat 2\tIda  Flat 2\nLou\t1\t2\t3")
   tab.click("Combine orders")
   for key in ["down", "tab", "down", "down", "down"] { tab.press(key) }
   tab.click("Combine")

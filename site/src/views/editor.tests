@@ -1,6 +1,6 @@
 import test_tabs { css, open_tab }
 import ./helpers {
-  enter, mark, mark_dinner_rush, marks, open_example, real_summary, start_paste, summary,
+  enter, mark, mark_dinner_rush, marks, open_example, paste_table, real_summary, summary,
 }
 
 with test_tabs
@@ -77,15 +77,13 @@ test "a copied table comes back whole after an example has replaced it" {
   couriers: List<Text> = ["Lee, Jo", "7"]
   orders: List<Text> = [`12" pizza`, `"Sam"`, "x"]
   tab = open_tab("/")
-  start_paste(tab, "4,x, / ,7,2")
-  tab.click("Replace the table")
+  paste_table(tab, "4,x, / ,7,2")
   for index, name in couriers { enter(tab, "Name of courier {index + 1}", name) }
   for index, name in orders { enter(tab, "Name of order {index + 1}", name) }
   tab.click("Copy table")
   expect tab.is_visible("The table is copied.")
   open_example(tab, "Bridge closed")
-  start_paste(tab, tab.copied() else "")
-  tab.click("Replace the table")
+  paste_table(tab, tab.copied() else "")
   expect tab.texts(css("#nearest .matrix th")) == orders + couriers
   expect couriers.flat_map(courier => orders.map(order => tab.value("{courier} to {order}")))
     == ["4", "✕", "", "", "7", "2"]

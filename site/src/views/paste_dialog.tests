@@ -24,6 +24,13 @@ test "cells that are pasted into the table open the dialog, and Cancel changes n
   expect tab.value("Ben to Priya") == "9" and tab.is_disabled("Undo")
 }
 
+test "CSV that's pasted into the table can replace it" {
+  tab = open_tab("/")
+  tab.paste("Ana to Priya", ",Ida,Jon\nKit,4,5\nLou,6,20")
+  tab.click("Replace the table")
+  expect summary(tab) == "2 of 2 served in 11 minutes"
+}
+
 test "a single cell that's pasted leaves the rest of the table alone" {
   tab = open_tab("/")
   tab.type("Dev to Tom", "")
@@ -57,9 +64,7 @@ test "the largest table is solved" {
   rows =
     List.filled_by(12, row => List.filled_by(12, column => "{(row + 1) * (column + 1)}").join(","))
   tab = open_tab("/")
-  tab.click("Paste")
-  tab.type("Cells", rows.join("\n"))
-  tab.click("Replace the table")
+  paste_table(tab, rows.join(" / "))
   expect tab.texts(css("#nearest dd"))
     == ["12 of 12 served in 364 minutes", "12 of 12 served in 650 minutes"]
   tab.click("Add order")

@@ -2,7 +2,7 @@
 import random
 import test_tabs { BrowserTab, css, open_tab }
 import ../rules/helpers as tables
-import ./helpers { enter, mark, marks, pick_orders, summary }
+import ./helpers { enter, mark, marks, names, open_on, paste_table, pick_orders, summary }
 
 with test_tabs
 
@@ -26,8 +26,8 @@ data Model {
 }
 
 fn Model.name(self, side: Side, place: Place) -> Text {
-  names = @names[Int(side)]
-  names[place % names.size]
+  people = @names[Int(side)]
+  people[place % people.size]
 }
 
 fn Model.label(self, row: Place, column: Place) -> Text {
@@ -65,9 +65,9 @@ fn Model.combine(edit self, one: Text, other: Text) -> Bool {
   true
 }
 
-fn paste_table(tab: BrowserTab) -> Model {
-  tab.paste("Ana to Priya", ",Ida,Jon,Kit\nLou,11,12,13\nMax,21,22,23")
-  tab.click("Replace the table")
+// Starts the page and the model on the same small table.
+fn start_model(tab: BrowserTab) -> Model {
+  paste_table(tab, ",Ida,Jon,Kit / Lou,11,12,13 / Max,21,22,23")
   var model = Model { names: [["Lou", "Max"], ["Ida", "Jon", "Kit"]] }
   for row, courier in ["Lou", "Max"] {
     for column, customer in ["Ida", "Jon", "Kit"] {
@@ -148,7 +148,7 @@ fn expect_shown(tab: BrowserTab, model: Model) {
 
 fn try_edits(edits: [Edit]) {
   tab = open_tab("/")
-  var model = paste_table(tab)
+  var model = start_model(tab)
   expect_shown(tab, model)
   for index, change in edits {
     apply(tab, edit model, change, "New {index}")
@@ -207,7 +207,7 @@ test "from any field, the keys for Undo and Redo go back and forth through every
   set_time_limit(3m)
   var rng = random.new(each(1, 2)), changes = List<Change>()
   tab = open_tab("/")
-  var model = paste_table(tab)
+  var model = start_model(tab)
   for index in 0..8 {
     (before, chosen) = (copy model, random_edit(edit rng, kinds: 6))
     apply(tab, edit model, chosen, "New {index}")
@@ -230,20 +230,10 @@ fn random_field(edit rng: random.Rng) -> Text {
   css(["#name-couriers-0", "#name-orders-0", "#time-0-0"][rng.below(3)])
 }
 
-fn names(tab: BrowserTab, side: Side) -> List<Text> {
-  tab.texts(css(if side == :couriers { "#times tbody .name" } else { "#times thead .name" }))
-}
-
-// This keeps a test out of the simulated browser, where no bin would slide under the pointer.
-fn open_in_chromium() -> BrowserTab {
-  tab = open_tab("/")
-  tab.set_reduced_motion(true)
-  tab
-}
-
+// These run in Chromium, since in the simulated browser no bin would slide under the pointer.
 test "a double click on a courier's bin removes one courier, whom one Undo brings back" {
   set_time_limit(2m)
-  tab = open_in_chromium()
+  tab = open_on(:laptop)
   tab.double_click("Remove courier Ben")
   expect names(tab, :couriers) == ["Ana", "Cleo", "Dev", "Eli"]
   expect summary(tab) == "4 of 5 served in 33 minutes"
@@ -253,20 +243,20 @@ test "a double click on a courier's bin removes one courier, whom one Undo bring
 
 test "a double click on an order's bin removes one order" {
   set_time_limit(2m)
-  tab = open_in_chromium()
-  helpers.paste_table(tab, "Courier,A,B,C,D,E,F,G,H,I,J,K,L / Ana,1,2,3,4,5,6,7,8,9,10,11,12")
+  tab = open_on(:laptop)
+  paste_table(tab, "Courier,A,B,C,D,E,F,G,H,I,J,K,L / Ana,1,2,3,4,5,6,7,8,9,10,11,12")
   tab.double_click("Remove order A")
   expect names(tab, :orders).join("") == "BCDEFGHIJKL"
 }
 
 test "a double click on any bin removes just its own person, in one step of Undo" {
   set_time_limit(5m)
-  tab = open_in_chromium()
+  tab = open_on(:laptop)
   tab.resize(each(1280, 390), 800)
 
   // With seven orders in place of eight, the answer moves up beside the table.
   count = each(3, 8, 12)
-  helpers.paste_table(tab, tables.csv_of(tables.random_times(4, count, 1)))
+  paste_table(tab, tables.csv_of(tables.random_times(4, count, 1)))
   for side in Side.all {
     (everyone, saved) = (names(tab, side), tab.stored(:local, "board"))
     for name in everyone {
@@ -281,7 +271,7 @@ test "a double click on any bin removes just its own person, in one step of Undo
 test "separate clicks on a bin, and presses of a key, remove one each" {
   set_time_limit(2m)
   (side, way) = (each(Side.couriers, Side.orders), each("click", "enter", "space"))
-  tab = open_in_chromium()
+  tab = open_on(:laptop)
   everyone = names(tab, side)
   tab.focus("Remove {side.noun} {everyone[0]}")
   for gone in 1..=3 {

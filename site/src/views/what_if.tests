@@ -1,5 +1,5 @@
 import test_tabs { css, open_tab, role, wait }
-import ./helpers { enter, mark_dinner_rush, open_example, summary }
+import ./helpers { enter, mark_dinner_rush, open_example, paste_table, summary }
 
 with test_tabs
 
@@ -65,8 +65,7 @@ test "a forced pairing can be crossed out or removed in the middle of its replay
 
 test "a tie elsewhere in the table isn't blamed on the forced pairing" {
   tab = open_tab("/")
-  tab.paste("Ana to Priya", "23,x,15,x\nx,x,12,x\n17,x,x,1\nx,x,x,1")
-  tab.click("Replace the table")
+  paste_table(tab, "23,x,15,x / x,x,12,x / 17,x,x,1 / x,x,x,1")
   tab.click("Force Courier 1 to Order 1")
   expect tab.texts(css("#force tr:last-child .delivery"))
     == ["Courier 4, 1 min", "Courier 4, 1 min"]
@@ -78,8 +77,7 @@ test "a tie elsewhere in the table isn't blamed on the forced pairing" {
 // The courier's row and the order's column differ here, so that a swap of the two would show.
 test "a pairing off the diagonal is forced, and marked wherever it's shown" {
   tab = open_tab("/")
-  tab.paste("Ana to Priya", ",Ida,Jon,Kit\nLou,5,4,30\nMax,20,6,40")
-  tab.click("Replace the table")
+  paste_table(tab, ",Ida,Jon,Kit / Lou,5,4,30 / Max,20,6,40")
   tab.click(role(:tab, "Jon"))
   tab.click(each("Force it and replay", "Force Lou to Jon"))
   expect tab.texts(css(".notice p"))
