@@ -101,9 +101,11 @@ test "the page says that a saved table couldn't be read, until the table is chan
   expect not tab.is_visible(unreadable_message)
 }
 
-test "a first visit has no such message" { expect not open_tab("/").is_visible(unreadable_message) }
+test "a first visit has no message about an unreadable table" {
+  expect not open_tab("/").is_visible(unreadable_message)
+}
 
-test "the message outlasts time and all that leaves the table alone" {
+test "the message about an unreadable table outlasts time and all that leaves the table alone" {
   tab = open_unreadable()
   enter(tab, "Ben to Priya", "soon")
   for button in ["Next", "Copy table", "Copy answer", "Copy table", "Paste", "Cancel"] {
@@ -115,7 +117,7 @@ test "the message outlasts time and all that leaves the table alone" {
   expect tab.is_visible(unreadable_message) and tab.stored(:local, "board") == two_sams
 }
 
-test "the message goes when it's dismissed, or at any change, even one that can't be saved" {
+test "the message about an unreadable table goes when it's dismissed, or at any change, saved or not" {
   tab = open_unreadable()
   tab.set_storage_full(each(false, true))
   expect tab.is_visible(unreadable_message)
@@ -124,7 +126,7 @@ test "the message goes when it's dismissed, or at any change, even one that can'
   expect not tab.is_visible(unreadable_message)
 }
 
-test "the message only shows in a tab that's on the first example, until another tab saves" {
+test "only a tab that's on the first example tells of an unreadable table, until another saves" {
   first = open_tab("/")
   enter(first, "Ben to Priya", "7")
   second = open_unreadable()

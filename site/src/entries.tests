@@ -212,7 +212,7 @@ test "every control does the same in the middle of an entry as it does after Ent
   }
 }
 
-test "so does a control that the entry changes, disables or takes away" {
+test "a control that an entry changes, disables or takes away does the same as after Enter" {
   set_time_limit(2m)
   (field, text, control) = each(
     ("Cleo to Quinn", "1", "Force it and replay"),
@@ -235,7 +235,7 @@ test "so does a control that the entry changes, disables or takes away" {
 }
 
 // A test's finger refuses a disabled button, so this is only tried with a mouse.
-test "so does a button that the entry enables" {
+test "a button that an entry enables does the same as after Enter" {
   set_time_limit(2m)
   expect_same_as_after_enter(open_on(:laptop), :laptop, "Ben to Tom", "9*", "Clear marks")
 }

@@ -2,7 +2,7 @@ import test_tabs { css, open_tab, wait }
 
 with test_tabs
 
-test "it plays to the end, stops there, and can be replayed" {
+test "the replay plays to the end, stops there, and can be played again" {
   tab = open_tab("/")
   tab.click("Play")
   wait(7s)
@@ -14,7 +14,7 @@ test "it plays to the end, stops there, and can be replayed" {
   expect tab.is_visible("Step 1 of 13") and tab.is_visible("Pause")
 }
 
-test "pausing holds the step, and so does choosing one by hand" {
+test "pausing holds the replay's step, and so does choosing one by hand" {
   (button, expected) = each(("Pause", 2), ("Next", 3), ("Back", 1), ("Cover", 7))
   tab = open_tab("/")
   tab.click("Play")

@@ -1,6 +1,9 @@
 import ./helpers { SmallCount, all_plans, random_dispatch, random_times, rank, times_of }
 
-test "of the best plans, it picks one that's closest to the real dispatch" (seed: u32, pick: u32) {
+test "the best plan that's shown is one that's closest to the real dispatch" (
+  seed: u32,
+  pick: u32,
+) {
   times = random_times(each(2, 4), each(3, 4), seed)
   real = random_dispatch(times, pick) else return
   expect rank(times, solve_closest(times, real).plan, real)

@@ -31,7 +31,7 @@ test "if two orders share their only courier, the quicker one is served" {
   expect solve(times_of("9 4 7 / x x 5 / x x 3")).plan.couriers == [none, 0, 2]
 }
 
-test "nobody is sent if everything is crossed out" {
+test "the method sends nobody if everything is crossed out" {
   expect solve(times_of("x x / x x / x x")).plan.couriers == [none, none]
 }
 
@@ -51,7 +51,11 @@ fn brute_force(times: Times, order: Size, taken: [Size]) -> (Int, Int) {
   best
 }
 
-test "it does as well as trying every plan" (couriers: SmallCount, orders: SmallCount, seed: u32) {
+test "the method does as well as trying every plan" (
+  couriers: SmallCount,
+  orders: SmallCount,
+  seed: u32,
+) {
   times = random_times(couriers, orders, seed)
   plan = solve(times).plan
   expect (orders - plan.served(), plan.total(times)) == brute_force(times, 0, [])

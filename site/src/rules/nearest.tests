@@ -14,11 +14,11 @@ test "an order is stranded if its only courier has gone" {
   expect (plan.served(), plan.total(times)) == (1, 4)
 }
 
-test "a tie goes to the courier who's listed first" {
+test "nearest-first gives a tie to the courier who's listed first" {
   expect nearest_first(times_of("9 / 3 / 3")).couriers == [1]
   expect nearest_first(times_of("1 3 / 9 4 / 9 3 / 9 3")).couriers == [0, 2]
 }
 
-test "nobody is sent if everything is crossed out" {
+test "nearest-first sends nobody if everything is crossed out" {
   expect nearest_first(times_of("x x / x x")).couriers == [none, none]
 }

@@ -31,7 +31,7 @@ test "two orders become one, which the answer turns to, in one step of Undo" {
   expect summary(tab) == "4 of 4 served in 42 minutes"
 }
 
-test "the names are in the table's order, whichever is picked first" {
+test "a combined order's names are in the table's order, whichever is picked first" {
   tab = open_tab("/")
   pick_orders(tab, "Sam", "Quinn")
   expect preview(tab) == "The combined order will be Quinn + Sam."
@@ -163,7 +163,7 @@ test "orders can be combined by keyboard alone, and the focus is never lost" {
   expect names(tab, :orders) == ["Priya + Tom", "Sam"]
 }
 
-test "the button is beside Add order, on a laptop and on a phone" {
+test "Combine orders is beside Add order, on a laptop and on a phone" {
   set_time_limit(2m)
   tab = open_tab("/")
   tab.resize(each(1280, 390, 360), 800)

@@ -5,7 +5,7 @@ with test_tabs
 
 fn overview(tab: BrowserTab) -> List<Text> { tab.texts(css("#real :is(hgroup > *, dd)")) }
 
-test "with no marks, it says how to make some" {
+test "with no marks, the real dispatch's section says how to make some" {
   tab = open_tab("/")
   expect tab.has_text(css("#real"), "Choose “Mark sent”") and overview(tab) == []
   mark_dinner_rush(tab)

@@ -33,7 +33,7 @@ test "the cell that a step pairs is kept in view, forward and back, and the page
   }
 }
 
-test "that cell stays in view when the window narrows" {
+test "the cell that a step pairs stays in view when the window narrows" {
   set_time_limit(3m)
   tab = open_diagonal(1280)
   tab.type("Step", "15")

@@ -160,7 +160,7 @@ test "of two nearest couriers who'd do equally well, the one who changes less is
   ]
 }
 
-test "with no marks, such a tie still goes to the courier who's listed first" {
+test "with no marks, of two nearest couriers who'd do equally well, the first listed is named" {
   // Sending Ana moves two other customers, and sending Ben would move only one.
   told = answer(",Priya,Sam,Tom,Uma\nAna,1,1,x,x\nBen,1,x,x,1\nCleo,2,x,3,5\nDev,x,3,1,x", 0)
   expect told[0] == "Why didn't Priya get Ana?" and told.size == 7

@@ -22,7 +22,7 @@ test "a blank row in a bare grid keeps its place, so no time moves to another co
   expect read_board("1\r\n\r\n3\r\n").times() == times_of("1 / x / 3")
 }
 
-test "other blank lines, and a byte order mark, are skipped" {
+test "a blank line that's no courier's row is skipped, and so is a byte order mark" {
   text = each("\n1,2\n\n3,4\n,\n\n", "\u{feff}\"1\",2\n3,4", ",,\n,Ida,Jon\nKit,1,2\n,,\nLou,3,4")
   expect read_board(text).times() == times_of("1 2 / 3 4")
 }
@@ -149,7 +149,7 @@ test "a number that isn't a time is refused wherever it is in a bare grid" (seed
   }
 }
 
-test "no text makes it panic" (text: Text, chosen: Headings?) {
+test "no pasted text makes the reader panic" (text: Text, chosen: Headings?) {
   _ = problem_with(text, chosen: chosen)
 }
 
