@@ -1,5 +1,5 @@
 import test_tabs { BrowserTab, css, open_tab, role }
-import ./helpers { mark, mark_dinner_rush, open_example, paste_table }
+import ./helpers { mark, mark_dinner_rush, open_example, paste_table, start_paste }
 
 with test_tabs
 
@@ -165,9 +165,13 @@ test "a copied answer tells what really happened, and ends with the finding" {
       """
 }
 
+// This is README.md's worked example, so keep the two alike.
 test "an answer is in the past tense with a finding, until the marks are cleared" {
   tab = open_tab("/")
-  paste_table(tab, "Courier,Ida,Jon / Ana,4,5* / Ben,6*,20")
+  start_paste(tab, "Courier,Ida,Jon / Ana,4,5* / Ben,6*,20")
+  expect tab.is_visible("Couriers: Ana and Ben. Orders: Ida and Jon.")
+  tab.click("Replace the table")
+  expect tab.is_visible("Best plan: 2 of 2 served in 11 minutes")
   expect copy_answer_to(tab, "Ida") == """
       Why didn't Ida get Ana?
       Ana was nearest, 4 minutes away, but went to Jon. Ida waited 6 minutes for Ben.
